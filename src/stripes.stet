@@ -1,0 +1,105 @@
+// Where the lenses and the stripes fall among the printer's dots.
+//
+// Dots, stripes and lenses are all counted from 0 at the left edge of the wall, and never from the
+// edge of a panel. Each position comes straight from an exact ratio and is rounded once, so no
+// error is carried from one lens to the next. A dot belongs to the stripe that its center lies in.
+
+must not panic
+
+// These ranges keep the arithmetic within an Int, and are far beyond any wall.
+pub type Term = Int where 1 <= it <= 1 << 48
+pub type Position = Int where 0 <= it <= 1 << 54
+pub type Lens = Int where 0 <= it <= 1 << 32
+
+// The width of a lens: so many dots are exactly as wide as so many lenses.
+pub data Pitch { dots: Term, lenses: Term } where dots / lenses < 1 << 20
+
+// Returns the first dot under a lens.
+pub fn Pitch.lens_start(self, lens: Lens) -> Position {
+  claim is_nearest(result, lens * @dots, @lenses)
+
+  lens.mul_div(@dots, @lenses, :half_down) else never
+}
+
+// Whether `whole` is within a half of the fraction, and is the lower number if two are.
+pub spec fn is_nearest(whole: Int, numerator: Int, denominator: Int) -> Bool {
+  -denominator <= 2 * (whole * denominator - numerator) < denominator
+}
+
+pub data TooManyViews { views: Int, room: Int }
+
+pub TooManyViews is Shown {
+  fn text(self) -> Text {
+    "each of {@views} views would get less than one dot per lens: there's only room for {@room}"
+  }
+}
+
+// Lenses that are each divided into one stripe for every view.
+pub type Stripes { pub readonly pitch: Pitch, pub readonly views: Term }
+  claim @views * @pitch.lenses <= @pitch.dots
+
+pub fn Stripes.new(pitch: Pitch, views: Term) -> Stripes {
+  // A job is refused exactly when a view's share of a lens is less than a dot.
+  claim fails == (pitch.dots < views * pitch.lenses)
+  claim if succeeds { result.pitch == pitch and result.views == views }
+
+  room = pitch.dots / pitch.lenses
+  if views > room { fail TooManyViews { views, room } }
+  Stripes { pitch, views }
+}
+
+fn Stripes.stripe_at(self, dot: Position) -> Position {
+  // The dot's center lies between the exact edges of the stripe.
+  claim 2 * result * @pitch.dots <= (2 * dot + 1) * @views * @pitch.lenses
+  claim (2 * dot + 1) * @views * @pitch.lenses < 2 * (result + 1) * @pitch.dots
+
+  (2 * dot + 1).mul_div(@views * @pitch.lenses, 2 * @pitch.dots, :floor) else never
+}
+
+pub fn Stripes.lens_at(self, dot: Position) -> Position { @stripe_at(dot) / @views }
+
+// View 0 is the one that's seen from the left. A lens reverses what's under it, so that view has
+// the rightmost stripe.
+pub fn Stripes.view_at(self, dot: Position) -> Position {
+  claim result < @views
+
+  @views - 1 - @stripe_at(dot) % @views
+}
+
+// Every stripe is printed from the dot that's nearest to its exact edge.
+pub proof fn stripes_never_drift(stripes: Stripes, stripe: Int, start: Int, dot: Position) {
+  require is_nearest(start, stripe * stripes.pitch.dots, stripes.views * stripes.pitch.lenses)
+
+  claim (stripes.stripe_at(dot) >= stripe) == (dot >= start)
+}
+
+// A cut at the start of a lens leaves all of each lens's dots on one side.
+pub proof fn cuts_keep_lenses_whole(stripes: Stripes, lens: Lens, dot: Position) {
+  claim (stripes.lens_at(dot) >= lens) == (dot >= stripes.pitch.lens_start(lens))
+
+  stripes_never_drift(stripes, lens * stripes.views, stripes.pitch.lens_start(lens), dot)
+}
+
+// However the rounding falls, no view is missing from any lens.
+pub proof fn every_lens_has_every_view(stripes: Stripes, lens: Lens, view: Int) {
+  require 0 <= view < stripes.views
+
+  claim any dot: Position {
+    stripes.lens_at(dot) == lens and stripes.view_at(dot) == view
+  }
+
+  stripe = (lens + 1) * stripes.views - 1 - view
+  denominator = stripes.views * stripes.pitch.lenses
+  start = (2 * stripe * stripes.pitch.dots + denominator - 1) / (2 * denominator)
+  prove is_nearest(start, stripe * stripes.pitch.dots, denominator)
+  prove 0 <= start <= 1 << 54
+  prove stripes.stripe_at(start) == stripe
+  prove stripes.lens_at(start) == lens and stripes.view_at(start) == view
+}
+
+// Under one lens the views only count down, so each has a single, unbroken stripe.
+pub proof fn views_are_in_order(stripes: Stripes, left: Position, right: Position) {
+  require left <= right, stripes.lens_at(left) == stripes.lens_at(right)
+
+  claim stripes.view_at(left) >= stripes.view_at(right)
+}
