@@ -1,0 +1,53 @@
+// The installers' measurements, and what they come to in dots. They're all exact decimals, so a
+// spacing that's typed as 40.12 is used as 4012/100.
+
+must not panic
+
+import ./stripes { Pitch }
+
+const million = 1_000_000
+const nanometers_per_inch = 25_400_000
+
+// The ranges here are only to keep the arithmetic within an Int.
+pub type Dpi = Int where 1 <= it <= 10_000, "has to be from 1 to 10000"
+
+// Its `units` are nanometers.
+pub type Millimeters = Decimal(6) where 0 < it <= 1_000_000
+pub type LensWidth = Decimal(6) where 0 < it <= 1000, "has to be above 0, and at most 1000"
+
+// Lenses per inch.
+pub type Lpi = Decimal(6) where 0.01 <= it <= 10_000, "has to be from 0.01 to 10000"
+
+pub type Dots = Int where 0 <= it <= 1 << 30
+
+pub fn pitch_of_lpi(lpi: Lpi, dpi: Dpi) -> Pitch {
+  // dots / lenses is exactly dpi / lpi.
+  claim result.dots * lpi.units == result.lenses * dpi * 1_000_000
+
+  Pitch { dots: dpi * million, lenses: lpi.units }
+}
+
+pub fn pitch_of_width(width: LensWidth, dpi: Dpi) -> Pitch {
+  // dots / lenses is exactly dpi * width / 25.4.
+  claim result.dots * 25_400_000 == result.lenses * dpi * width.units
+
+  Pitch { dots: dpi * width.units, lenses: nanometers_per_inch }
+}
+
+pub fn whole_dots_in(length: Millimeters, dpi: Dpi) -> Dots {
+  claim result * 25_400_000 <= length.units * dpi < (result + 1) * 25_400_000
+
+  length.units * dpi / nanometers_per_inch
+}
+
+// A length for people to read.
+pub type RoundedMillimeters = Decimal(2)
+
+pub fn millimeters(dots: Dots, dpi: Dpi) -> RoundedMillimeters {
+  RoundedMillimeters.units((dots * 2540 + dpi / 2) / dpi)
+}
+
+expect pitch_of_lpi(40.12, 720).lens_start(1003) == 18_000
+expect pitch_of_width(0.635, 600).lens_start(40) == 600
+expect whole_dots_in(25.4, 600) == 600 and whole_dots_in(25.399, 600) == 599
+expect millimeters(600, 600) == 25.40 and millimeters(1, 720) == 0.04
