@@ -3,7 +3,7 @@
 
 must not panic
 
-import ./stripes { Pitch }
+import ./stripes { Lens, Pitch }
 
 const million = 1_000_000
 const nanometers_per_inch = 25_400_000
@@ -38,6 +38,14 @@ pub fn whole_dots_in(length: Millimeters, dpi: Dpi) -> Dots {
   claim result * 25_400_000 <= length.units * dpi < (result + 1) * 25_400_000
 
   length.units * dpi / nanometers_per_inch
+}
+
+pub fn whole_lenses_in(length: Millimeters, pitch: Pitch, dpi: Dpi) -> Lens {
+  require pitch.lenses <= pitch.dots
+  claim result * pitch.dots * 25_400_000 <= length.units * dpi * pitch.lenses
+  claim length.units * dpi * pitch.lenses < (result + 1) * pitch.dots * 25_400_000
+
+  ((length.units * dpi).mul_div(pitch.lenses, pitch.dots, :floor) else never) / nanometers_per_inch
 }
 
 // A length for people to read.

@@ -1,0 +1,117 @@
+// The wall, how it's divided into panels, and the order in which they're mounted.
+
+import ./stripes { Lens, Stripes, is_nearest }
+import ./units { Dots, Dpi, Millimeters, whole_dots_in, whole_lenses_in }
+
+pub type Count = Int where it >= 1
+
+pub data WallSize { width: Millimeters, height: Millimeters }
+pub data Grid { columns: Count, rows: Count }
+
+// The dots from `start` up to, but not including, `end`.
+pub data Span { start: Int, end: Int }
+
+pub fn Span.size(self) -> Int { @end - @start }
+
+// A panel's column counts from the left and its row from the floor, as installers count them. So do
+// its dots: `across` starts at the wall's left edge, and `up` at its bottom edge.
+pub data Panel { column: Size, row: Size, lenses: Int, across: Span, up: Span }
+
+pub type TooSmall = narrow(lenses: Int) | low(dots: Int)
+
+pub TooSmall is Shown {
+  fn text(self) -> Text {
+    match self {
+      :narrow(lenses) => "a panel would have no whole lens: the wall only has {lenses} in all"
+      :low(dots) => "a panel would have no row of dots: the wall only has {dots} in all"
+    }
+  }
+}
+
+pub type Wall {
+  pub readonly stripes: Stripes,
+  pub readonly dpi: Dpi,
+  pub readonly lenses: Lens,
+  pub readonly height: Dots,
+  pub readonly grid: Grid,
+}
+  claim @grid.columns <= @lenses and @grid.rows <= @height
+
+pub fn Wall.new(stripes: Stripes, dpi: Dpi, size: WallSize, grid: Grid) -> Wall {
+  lenses = whole_lenses_in(size.width, stripes.pitch, dpi)
+  height = whole_dots_in(size.height, dpi)
+  if lenses < grid.columns { fail TooSmall.narrow(lenses) }
+  if height < grid.rows { fail TooSmall.low(height) }
+  Wall { stripes, dpi, lenses, height, grid }
+}
+
+pub fn Wall.width(self) -> Int { @stripes.pitch.lens_start(@lenses) }
+
+// Returns where a part starts, if `total` things are shared among `parts` as evenly as they can be.
+fn share_start(index: Size, parts: Count, total: Size) -> Size {
+  require index <= parts
+  claim result * parts <= total * index < (result + 1) * parts
+  claim result <= total
+
+  total.mul_div(index, parts, :floor) else never
+}
+
+fn Wall.first_lens(self, column: Size) -> Lens {
+  require column <= @grid.columns
+
+  share_start(column, @grid.columns, @lenses)
+}
+
+pub fn Wall.panel(self, column: Size, row: Size) -> Panel {
+  require column < @grid.columns, row < @grid.rows
+  claim result.column == column and result.row == row
+
+  // Both sides are cut at the dot that's nearest to a lens boundary.
+  spec pitch = @stripes.pitch
+  claim is_nearest(result.across.start, @first_lens(column) * pitch.dots, pitch.lenses)
+  claim is_nearest(result.across.end, @first_lens(column + 1) * pitch.dots, pitch.lenses)
+
+  // No panel is empty.
+  claim result.across.start < result.across.end and result.up.start < result.up.end
+
+  (first, next) = (@first_lens(column), @first_lens(column + 1))
+  Panel {
+    column,
+    row,
+    lenses: next - first,
+    across: Span { start: @stripes.pitch.lens_start(first), end: @stripes.pitch.lens_start(next) },
+    up: Span {
+      start: share_start(row, @grid.rows, @height),
+      end: share_start(row + 1, @grid.rows, @height),
+    },
+  }
+}
+
+// The panels cover the wall from edge to edge, with no gap and no overlap.
+pub proof fn panels_tile_the_wall(wall: Wall, column: Size, row: Size) {
+  require column < wall.grid.columns, row < wall.grid.rows
+
+  spec panel = wall.panel(column, row)
+  claim panel.across.start == if column == 0 { 0 } else { wall.panel(column - 1, row).across.end }
+  claim panel.up.start == if row == 0 { 0 } else { wall.panel(column, row - 1).up.end }
+  claim if column == wall.grid.columns - 1 { panel.across.end == wall.width() }
+  claim if row == wall.grid.rows - 1 { panel.up.end == wall.height }
+
+  // Each seam is straight.
+  claim panel.across == wall.panel(column, 0).across and panel.up == wall.panel(0, row).up
+}
+
+// The bottom row comes first, from left to right, so that each panel can rest on the one below it
+// and butt against the one on its left.
+pub fn Wall.mounting_order(self) -> List<Panel> {
+  claim result.size == @grid.columns * @grid.rows
+  claim every step, panel in result {
+    panel.column < @grid.columns
+      and panel.row < @grid.rows
+      and panel == @panel(panel.column, panel.row)
+      and step == panel.row * @grid.columns + panel.column
+  }
+
+  columns = @grid.columns
+  List.filled_by(columns * @grid.rows, step => @panel(step % columns, step / columns))
+}
