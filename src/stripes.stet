@@ -38,7 +38,9 @@ pub TooManyViews is Shown {
 pub type Stripes { pub readonly pitch: Pitch, pub readonly views: Term }
   claim @views * @pitch.lenses <= @pitch.dots
 
-pub fn Stripes.new(pitch: Pitch, views: Term) -> Stripes {
+pub fn Stripes.new(pitch: Pitch, views: Int) -> Stripes {
+  require views >= 1
+
   // A job is refused exactly when a view's share of a lens is less than a dot.
   claim fails == (pitch.dots < views * pitch.lenses)
   claim if succeeds { result.pitch == pitch and result.views == views }

@@ -8,17 +8,21 @@ import ./stripes { Lens, Pitch }
 const million = 1_000_000
 const nanometers_per_inch = 25_400_000
 
+pub type Exact = Decimal(6)
+
 // The ranges here are only to keep the arithmetic within an Int.
 pub type Dpi = Int where 1 <= it <= 10_000, "has to be from 1 to 10000"
 
 // Its `units` are nanometers.
-pub type Millimeters = Decimal(6) where 0 < it <= 1_000_000
-pub type LensWidth = Decimal(6) where 0 < it <= 1000, "has to be above 0, and at most 1000"
+pub type Millimeters = Exact where 0 < it <= 1_000_000
+pub type LensWidth = Exact where 0 < it <= 1000, "has to be above 0, and at most 1000"
 
 // Lenses per inch.
-pub type Lpi = Decimal(6) where 0.01 <= it <= 10_000, "has to be from 0.01 to 10000"
+pub type Lpi = Exact where 0.01 <= it <= 10_000, "has to be from 0.01 to 10000"
 
 pub type Dots = Int where 0 <= it <= 1 << 30
+
+pub fn read_millimeters(text: Str) -> Millimeters? { Millimeters.of(try Exact.read(text)) }
 
 pub fn pitch_of_lpi(lpi: Lpi, dpi: Dpi) -> Pitch {
   // dots / lenses is exactly dpi / lpi.

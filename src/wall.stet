@@ -6,7 +6,35 @@ import ./units { Dots, Dpi, Millimeters, whole_dots_in, whole_lenses_in }
 pub type Count = Int where it >= 1
 
 pub data WallSize { width: Millimeters, height: Millimeters }
+
+pub WallSize is Shown, FromText {
+  misfit = "must be a size in mm such as 6000x2400, with no side over 1000000"
+
+  fn text(self) -> Text { "{@width}x{@height}" }
+
+  fn read(text: Str) -> WallSize? {
+    (width, height) = text.cut('x')
+    WallSize {
+      width: try units.read_millimeters(width),
+      height: try units.read_millimeters(try height),
+    }
+  }
+}
+
 pub data Grid { columns: Count, rows: Count }
+
+pub Grid is Shown, FromText {
+  misfit = "must be columns and rows, such as 5x2"
+
+  fn text(self) -> Text { "{@columns}x{@rows}" }
+
+  fn read(text: Str) -> Grid? {
+    (columns, rows) = text.cut('x')
+    Grid { columns: try read_count(columns), rows: try read_count(try rows) }
+  }
+}
+
+fn read_count(text: Str) -> Count? { Count.of(try text.to_int()) }
 
 // The dots from `start` up to, but not including, `end`.
 pub data Span { start: Int, end: Int }

@@ -1,0 +1,50 @@
+// The page that the installers work from: the job's measurements, and the mounting order.
+
+import unicode
+import ./stripes { Pitch }
+import ./units { millimeters }
+import ./wall { Panel, Wall }
+
+type RoundedDots = Decimal(4)
+
+// Such as "r1c3", for the third panel in the bottom row.
+pub fn panel_name(panel: Panel) -> Text { "r{panel.row + 1}c{panel.column + 1}" }
+
+pub fn describe(wall: Wall) -> Text {
+  (width, height, dpi) = (wall.width(), wall.height, wall.dpi)
+  """
+    Picture  {millimeters(width, dpi)} x {millimeters(height, dpi)} mm, {width} x {height} dots at {dpi} dpi
+    Lenses   {wall.lenses}, each {dots_text(wall.stripes.pitch, 1)} dots wide
+    Views    {wall.stripes.views}, each with {dots_text(wall.stripes.pitch, wall.stripes.views)} dots per lens
+
+    Mount the panels in this order. Lengths are in mm, after trimming. Measure each
+    position from the wall's bottom left corner, and not from the panel before it.
+
+    {order_table(wall)}
+    """
+}
+
+// One of `shares` equal parts of a lens, as an exact fraction and then roughly.
+fn dots_text(pitch: Pitch, shares: Int) -> Text {
+  divisor = pitch.dots.gcd(pitch.lenses * shares)
+  (numerator, denominator) = (pitch.dots / divisor, pitch.lenses * shares / divisor)
+  if denominator == 1 { return "{numerator}" }
+  rounded = RoundedDots.from_ratio(numerator, denominator, :half_up)
+    else panic("a lens has no more than about a million dots")
+  "{numerator}/{denominator} ({rounded})"
+}
+
+fn order_table(wall: Wall) -> Text {
+  var rows: List<List<Text>> = [["step", "panel", "left", "bottom", "width", "height", "lenses"]]
+  for step, panel in wall.mounting_order() {
+    var cells: List<Text> = ["{step + 1}", panel_name(panel)]
+    for dots in [panel.across.start, panel.up.start, panel.across.size(), panel.up.size()] {
+      cells.push("{millimeters(dots, wall.dpi)}")
+    }
+
+    cells.push("{panel.lenses}")
+    rows.push(cells)
+  }
+
+  unicode.format_table(rows, [:right, :left, :right, :right, :right, :right, :right])
+}
