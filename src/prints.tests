@@ -1,0 +1,57 @@
+// Reads back a TIFF file for the tests. It follows the standard, and shares no code with the
+// writer.
+
+fn number_at(file: [u8], at: Int, bytes: Int) -> Int {
+  var number = 0
+  for byte in reverse file[at..at + bytes] { number = number * 256 + byte }
+  number
+}
+
+// Returns the numbers in the field that has this tag.
+pub fn field(file: [u8], tag: Int) -> List<Int> {
+  expect file.starts_with("II")
+  (word, count_bytes) = match number_at(file, 2, 2) {
+    42 => (4, 2)
+    43 => (8, 8)
+    else => panic("unknown version")
+  }
+
+  directory = number_at(file, word, word)
+  for index in 0..number_at(file, directory, count_bytes) {
+    entry = directory + count_bytes + index * (4 + 2 * word)
+    if number_at(file, entry, 2) != tag { continue }
+    values = number_at(file, entry + 4, word)
+    (bytes, count) = match number_at(file, entry + 2, 2) {
+      3 => (2, values)
+      4 => (4, values)
+      5 => (4, 2 * values)
+      16 => (8, values)
+      else => panic("unknown type")
+    }
+
+    slot = entry + 4 + word
+    start = if bytes * count <= word { slot } else { number_at(file, slot, word) }
+    return List.filled_by(count, at => number_at(file, start + at * bytes, bytes))
+  }
+
+  panic("the field is missing")
+}
+
+pub data Print { width: Int, height: Int, dpi: Int, bytes: List<u8> }
+
+pub fn Print.new(file: [u8]) -> Print {
+  var bytes = List<u8>()
+  sizes = field(file, 279)
+  for strip, offset in field(file, 273) { bytes.extend(file[offset..offset + sizes[strip]]) }
+
+  (width, height, dpi) = (field(file, 256)[0], field(file, 257)[0], field(file, 282)[0])
+  expect field(file, 282) == [dpi, 1] and field(file, 283) == [dpi, 1] and field(file, 296) == [2]
+  expect bytes.size == width * height * 3 and file.size == field(file, 273)[0] + bytes.size
+  Print { width, height, dpi, bytes }
+}
+
+pub fn Print.dots(self, y: Int, left: Int, right: Int) -> [u8] {
+  require 0 <= left <= right <= @width
+
+  @bytes[(y * @width + left) * 3..(y * @width + right) * 3]
+}
