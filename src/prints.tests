@@ -55,3 +55,19 @@ pub fn Print.dots(self, y: Int, left: Int, right: Int) -> [u8] {
 
   @bytes[(y * @width + left) * 3..(y * @width + right) * 3]
 }
+
+// Draws black as '#', white as '.' and any color as 'o', with a Text for each row.
+pub fn Print.sketch(self) -> List<Text> {
+  List.filled_by(@height, y => {
+    var row = ""
+    for dot in @dots(y, 0, @width).chunks(3) {
+      row.push(match dot {
+        [0, 0, 0] => '#'
+        [255, 255, 255] => '.'
+        else => 'o'
+      })
+    }
+
+    row
+  })
+}

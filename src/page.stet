@@ -1,0 +1,66 @@
+// A white page with black marks on it. A page can be gigabytes, so it's only ever painted a row at
+// a time. Positions are in dots, from its top left corner.
+
+import ./font
+import ./tiff { Image, bytes_per_dot }
+import ./units { Dpi }
+
+const black: u8 = 0
+const white: u8 = 255
+
+// Marks are laid out in cells of about half a millimeter. This returns a cell's size in dots.
+pub fn cell_size(dpi: Dpi) -> Int { dpi.ceil_div(50) }
+
+pub data Area { left: Int, top: Int, width: Size, height: Size }
+
+// Every row of a mark is the same, so it only holds one.
+pub type Mark { pub readonly area: Area, row: List<u8> }
+
+// Upright lines, in those of the page's columns for which `is_inked` is true.
+pub fn Mark.lines(area: Area, is_inked: fn(Int) -> Bool) -> Mark {
+  var row = List<u8>()
+  for x in area.left..area.left + area.width {
+    row.grow_by(bytes_per_dot, if is_inked(x) { black } else { white })
+  }
+
+  Mark { area, row }
+}
+
+pub fn Mark.solid(area: Area) -> Mark { Mark.lines(area, _ => true) }
+
+const cells_per_character = font.width + 1
+
+pub fn label_width(text: Str, cell: Int) -> Size { text.size * cells_per_character * cell }
+
+pub fn label(text: Str, left: Int, top: Int, cell: Int) -> List<Mark> {
+  List.filled_by(font.height, row => {
+    area = Area { left, top: top + row * cell, width: label_width(text, cell), height: cell }
+    Mark.lines(area, x => {
+      cells = (x - left) / cell
+      column = cells % cells_per_character
+      column < font.width and font.is_inked(text[cells / cells_per_character], column, row)
+    })
+  })
+}
+
+pub data Page { image: Image, marks: List<Mark> }
+
+fn Page.paint_row(self, y: Int, edit row: [u8]) {
+  row.fill(white)
+  for mark in @marks {
+    if not (mark.area.top <= y < mark.area.top + mark.area.height) { continue }
+    start = mark.area.left * bytes_per_dot
+    row[start..start + mark.row.size].copy_from(mark.row)
+  }
+}
+
+// Passes the page to `add` as a TIFF file. `finish_row` may paint over each row before it goes.
+pub fn Page.write<E>(self, add: fn([u8]) fails E, finish_row: fn(Int, edit [u8]) fails E) {
+  add(@image.header())
+  var row = List.filled(@image.row_bytes(), white)
+  for y in 0..@image.height {
+    @paint_row(y, edit row)
+    finish_row(y, edit row)
+    add(row)
+  }
+}
