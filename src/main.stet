@@ -1,15 +1,43 @@
 // interlace: weaves pictures into stripes for a wall of lenticular panels.
 
 import cli
+import error
+import file_trees { TreeWriter }
 import io
 import system
-import ./options { Command }
+import ./calibration
+import ./options { Calibrate, Command }
 import ./plan
 
 const exit_refused: u8 = 1
 
+// Everything is saved through here. The folder appears whole or not at all, and has to be new or
+// empty, so that panels from two jobs can never be mixed up.
+fn save_folder<E>(out: cli.File, fill: fn(edit TreeWriter) fails E | error.Error) {
+  options = system.TreeOptions {
+    max_total_bytes: system.no_limit,
+    max_entries: system.no_limit,
+    mode: 0o666,
+    allow_empty_target: true,
+  }
+
+  file_trees.save_tree_with(out.path(), options, fill) catch error.Error(e) {
+    fail error.other("couldn't create {out}: {e}")
+  }
+}
+
+fn calibrate(request: Calibrate) {
+  spacings = calibration.spacings_around(request.lpi, request.step, request.strips)
+  page = calibration.strips_page(spacings, request.length, request.dpi)
+  save_folder(request.out, (edit folder) => {
+    folder.add_file("strips.tif", add => page.write(add, (_, _) => {}))
+    folder.add_file("instructions.txt", add => add(calibration.instructions))
+  })
+}
+
 fn run(command: Command) {
   match command {
+    :calibrate(request) => calibrate(request)
     :plan(pictures, job) => io.write_stdout(plan.describe(job.lay_out(pictures.views)))
   }
 }

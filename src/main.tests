@@ -1,10 +1,26 @@
 // These tests run the real main on a simulated machine.
-import server/scenarios { CommandResult, run_command }
+import server/scenarios { CommandResult, read_file, read_file_bytes, run_command }
+import ./prints { Print }
 
 fn with_tool(scene: fn()) { scenarios.run(main, autostart: false, scene) }
 
 fn refusal(exit_code: u8, message: Str) -> CommandResult {
   CommandResult { exit_code, stderr: "interlace: {message}\n" }
+}
+
+fn print_at(path: Str) -> Print {
+  Print(read_file_bytes(path) else panic("the print is missing"))
+}
+
+test "calibrate saves the strips and their instructions" with scenarios {
+  with_tool(() => {
+    expect run_command("calibrate --dpi 50 --lpi 10 --step 1 --strips 3 --length 25.4 -o test")
+      == CommandResult {}
+    strips = print_at("test/strips.tif")
+    expect (strips.width, strips.height, strips.dpi) == (74, 61, 50)
+    expect strips.sketch()[23][20..70] == ".###.".repeat(10)
+    expect read_file("test/instructions.txt") == calibration.instructions
+  })
 }
 
 test "a plan lists the panels in mounting order" with scenarios {

@@ -1,15 +1,30 @@
 // The command line. The comments beside the fields and cases are the text of --help.
 
 import cli
+import ./calibration { StripCount }
 import ./stripes { Stripes }
-import ./units { Dpi, LensWidth, Lpi }
+import ./units { Dpi, LensWidth, Lpi, LpiStep, Millimeters }
 import ./wall { Grid, Wall, WallSize }
 
 // Weaves pictures into stripes for a wall of lenticular panels.
 pub type Command =
-  | plan(Plan, Job)  // print the panels' sizes and mounting order, without any pictures
+  | calibrate(Calibrate)  // make a page of strips for measuring the lens spacing
+  | plan(Plan, Job)       // print the panels' sizes and mounting order, without any pictures
 
 pub Command is cli.Cli
+
+pub data Calibrate {
+  dpi: Dpi,                   // the printer's dots per inch
+  lpi: Lpi,                   // the spacing that the sheet is sold as, in lenses per inch
+  step: LpiStep = 0.02,       // the difference from one strip to the next
+  strips: StripCount = 21,    // how many strips to make
+  length: Millimeters = 150,  // the length of each strip
+  out: cli.File,              // the folder to create
+}
+
+pub Calibrate is cli.Cli {
+  lpi as "--lpi LPI", step as "--step LPI", length as "--length MM", out as "-o --out FOLDER"
+}
 
 pub data Job {
   dpi: Dpi,                                     // the printer's dots per inch

@@ -68,6 +68,12 @@ pub fn Stripes.view_at(self, dot: Position) -> Position {
   @views - 1 - @stripe_at(dot) % @views
 }
 
+// Whether a dot is on the line that runs down the middle of its lens, and is as wide as one stripe.
+pub fn Stripes.is_on_center_line(self, dot: Position) -> Bool {
+  half_stripes = (2 * dot + 1).mul_div(@views * @pitch.lenses, @pitch.dots, :floor) else never
+  @views - 1 <= half_stripes % (2 * @views) <= @views
+}
+
 // Every stripe is printed from the dot that's nearest to its exact edge.
 pub proof fn stripes_never_drift(stripes: Stripes, stripe: Int, start: Int, dot: Position) {
   require is_nearest(start, stripe * stripes.pitch.dots, stripes.views * stripes.pitch.lenses)

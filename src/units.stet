@@ -14,11 +14,12 @@ pub type Exact = Decimal(6)
 pub type Dpi = Int where 1 <= it <= 10_000, "has to be from 1 to 10000"
 
 // Its `units` are nanometers.
-pub type Millimeters = Exact where 0 < it <= 1_000_000
+pub type Millimeters = Exact where 0 < it <= 1_000_000, "has to be above 0, and at most 1000000"
 pub type LensWidth = Exact where 0 < it <= 1000, "has to be above 0, and at most 1000"
 
 // Lenses per inch.
 pub type Lpi = Exact where 0.01 <= it <= 10_000, "has to be from 0.01 to 10000"
+pub type LpiStep = Exact where 0 < it <= 10_000, "has to be above 0, and at most 10000"
 
 pub type Dots = Int where 0 <= it <= 1 << 30
 

@@ -1,0 +1,30 @@
+import ./prints { Print }
+import ./stripes { TooManyViews }
+
+test "the spacings are exact, and centered on the one that was given" {
+  expect spacings_around(40, 0.01, 5) == [39.98, 39.99, 40, 40.01, 40.02]
+  expect spacings_around(40, 0.01, 2) == [39.99, 40]
+  expect spacings_around(1, 1, 3) fails BadStrips.out_of_range
+}
+
+test "each strip has its own label, and is black under the middle half of each lens" {
+  var file = List<u8>()
+  strips_page([7.3, 12.5, 25], 254, 50).write(bytes => file.extend(bytes), (_, _) => {})
+  rows = Print(file).sketch()
+  for strip, tenths in [73, 125, 250] {
+    // A dot's center is (x + 1/2) * lpi / dpi lenses along. This takes it in thousandths.
+    lines =
+      List.filled_by(500, x => if 250 <= (2 * x + 1) * tenths % 1000 < 750 { "#" } else { "." })
+    for y in 0..15 { expect rows[4 + 19 * strip + y][32..532] == lines.join("") }
+  }
+
+  // The top rows of "7.3", "12.5" and "25".
+  expect rows[8][4..28] == "#####.......####........"
+  expect rows[27][4..28] == "..#....###........#####."
+  expect rows[46][4..28] == ".###..#####............."
+}
+
+test "strips that can't be printed are refused" {
+  expect strips_page([25, 25.000001], 100, 50) fails TooManyViews { .. }
+  expect strips_page([10], 0.5, 50) fails BadStrips.too_short
+}
