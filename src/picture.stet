@@ -1,0 +1,39 @@
+// A view's file. Its pixels are read as they're needed, so its size doesn't matter to memory.
+
+import io
+import ./ppm { Header, Problem, bytes_per_pixel }
+
+pub data BadPicture { name: Text, problem: Problem }
+
+pub BadPicture is Shown {
+  fn text(self) -> Text { "\"{@name}\": {@problem.message}" }
+}
+
+pub type Picture { file: io.File, pub readonly header: Header }
+
+pub fn Picture.open(path: Path) -> Picture {
+  file = io.open(path)
+  if file.stat().kind is not :file { fail file.error(:not_file) }
+  header = find_header(file) catch Problem(problem) { fail BadPicture { name: file.name, problem } }
+  Picture { file, header }
+}
+
+// Comments can make a header any length, so this reads more and more until it has it all.
+fn find_header(file: io.File) -> Header {
+  size = file.size()
+  var wanted = 256
+  loop {
+    start = file.read_exact(0, min(wanted, size)) else fail Problem.cut_short
+    if ppm.read_header(start, size) is some(header) { return header }
+    if wanted >= size { fail Problem.cut_short }
+    wanted *= 2
+  }
+}
+
+// Fills `pixels` from one row, starting at `column`.
+pub fn Picture.read(self, row: Int, column: Int, edit pixels: [u8]) {
+  at = @header.pixels_offset + (row * @header.dimensions.width + column) * bytes_per_pixel
+  if @file.read_at(at, edit pixels) < pixels.size {
+    fail BadPicture { name: @file.name, problem: :cut_short }
+  }
+}

@@ -1,0 +1,23 @@
+import system { FakeDisk }
+
+with Fs, Disk, FileInfo, FileControl = FakeDisk.new()
+
+test "pixels are found after a header of any length" {
+  io.save("view.ppm", "P6 #{"x".repeat(each(0, 245, 5000))}\n3 2 255 aaabbbcccdddeeefff")
+  var pixels = List.filled(6, u8(0))
+  Picture.open("view.ppm").read(1, 1, edit pixels)
+  expect pixels == "eeefff".bytes
+}
+
+test "a file that ends in its header is refused" {
+  io.save("view.ppm", "P6 3 2 25")
+  expect Picture.open("view.ppm") fails BadPicture { problem: :cut_short, .. }
+}
+
+test "a file that shrinks after it's opened is noticed" {
+  io.save("view.ppm", "P6 1 2 255 aaabbb")
+  picture = Picture.open("view.ppm")
+  io.open_to_write("view.ppm").resize(16)
+  var pixels = List.filled(3, u8(0))
+  expect picture.read(1, 0, edit pixels) fails BadPicture { problem: :cut_short, .. }
+}

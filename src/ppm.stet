@@ -1,0 +1,60 @@
+// The header of a binary PPM file: "P6", the width, the height and the largest level, with white
+// space or comments between them. After one more byte of white space come the rows of RGB pixels.
+
+must not panic
+
+pub const bytes_per_pixel = 3
+
+pub type Side = Size where it >= 1
+pub data Dimensions { width: Side, height: Side }
+pub data Header { dimensions: Dimensions, pixels_offset: Size }
+
+pub table Problem | message: Str {
+  not_ppm         | "it isn't a binary PPM (P6) picture"
+  bad_header      | "its header is damaged"
+  not_8_bits      | "its colors don't have 8 bits each"
+  cut_short       | "it's cut short"
+}
+
+const digits = ascii_set("0123456789")
+const line_ends = ascii_set("\r\n")
+
+// `start` is the first bytes of a file. Returns none if they end before the header does.
+pub fn read_header(start: [u8], file_size: Size) -> Header? fails Problem {
+  // A header is only accepted if the file has every pixel that it promises.
+  claim if succeeds and result is some(header) {
+    header.pixels_offset + header.dimensions.width * header.dimensions.height * 3 <= file_size
+  }
+
+  if not start.starts_with("P6") { fail :not_ppm }
+  var at: Size = 2
+  width = try read_number(start, edit at)
+  height = try read_number(start, edit at)
+  largest_level = try read_number(start, edit at)
+  if largest_level != 255 { fail :not_8_bits }
+  if not (try start.get(at)).is_space() { fail :bad_header }
+
+  pixels_offset = at + 1
+  if (file_size - pixels_offset) / bytes_per_pixel / width < height { fail :cut_short }
+  Header { dimensions: Dimensions { width, height }, pixels_offset }
+}
+
+fn read_number(bytes: [u8], edit at: Size) -> Side? fails Problem {
+  loop {
+    byte = try bytes.get(at)
+    if byte == '#' {
+      at += try bytes[at..].find_in(line_ends)
+    } else if byte.is_space() {
+      at += 1
+    } else {
+      break
+    }
+  }
+
+  end = bytes.skip(at, digits)
+  if end == bytes.size { return none }
+  number = bytes[at..end].parse_digits(10) else fail :bad_header
+  at = end
+  side = Side.of(number) else fail :bad_header
+  side
+}
