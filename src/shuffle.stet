@@ -17,7 +17,7 @@ const window_bytes = 16
 const unused: u8 = 0x80
 
 type Mask = [u8; block_bytes]
-type Step { window: u32, mask: u32 }
+type Step { window: Size, mask: Size }
 
 pub type Pattern {
   // The source and the output need at least these sizes. They include some padding, since windows
@@ -33,17 +33,17 @@ pub type Pattern {
 }
 
 // Builds the pattern for `size` bytes of output, in which byte i comes from `source_of(i)`.
-pub fn Pattern.new(size: Size, source_of: fn(Int) -> u32) -> Pattern {
+pub fn Pattern.new(size: Size, source_of: fn(Int) -> Size) -> Pattern {
   var pattern = Pattern { output_size: size.round_up(block_bytes) }
-  var mask_numbers = Map<Mask, u32>()
+  var mask_numbers = Map<Mask, Size>()
   for start in 0..size by block_bytes {
     sources = List.filled_by(min(block_bytes, size - start), lane => source_of(start + lane))
     shuffles = shuffles_for(sources)
     pattern.steps_per_block.push(u8(shuffles.size))
     for (window, mask) in shuffles {
-      next_number = u32(mask_numbers.size)
+      next_number = mask_numbers.size
       pattern.steps.push(Step { window, mask: mask_numbers.get_or_insert(mask, next_number) })
-      pattern.source_size = max(pattern.source_size, Int(window) + window_bytes)
+      pattern.source_size = max(pattern.source_size, window + window_bytes)
     }
   }
 
@@ -52,8 +52,8 @@ pub fn Pattern.new(size: Size, source_of: fn(Int) -> u32) -> Pattern {
 }
 
 // Covers one block's sources with as few windows as possible, and returns each with its mask.
-fn shuffles_for(sources: [u32]) -> List<(u32, Mask)> {
-  var shuffles = List<(u32, Mask)>()
+fn shuffles_for(sources: [Size]) -> List<(Size, Mask)> {
+  var shuffles = List<(Size, Mask)>()
   for window in sources.sorted() {
     if shuffles.last() is some((previous, _)) and window - previous < window_bytes { continue }
     var mask = [unused; block_bytes]
@@ -75,7 +75,7 @@ pub simd fn Pattern.apply(self, source: [u8], edit output: [u8]) {
     var block = [[u8(0); vector_bytes]; block_vectors]
     for step in @steps[first..first + count] {
       var window = [u8(0); window_bytes]
-      window.copy_from(source[Int(step.window)..Int(step.window) + window_bytes])
+      window.copy_from(source[step.window..step.window + window_bytes])
       mask = @masks[step.mask]
       for vector in 0..block_vectors {
         for lane in 0..vector_bytes {

@@ -1,7 +1,7 @@
 import random
 
 // Checks a pattern against the plain version, which fetches one byte at a time.
-fn check_against_plain(sources: [u32], seed: u64) {
+fn check_against_plain(sources: [Int], seed: u64) {
   pattern = Pattern(sources.size, at => sources[at])
   var rng = random.new(seed)
   source = List.filled_by(pattern.source_size, _ => u8(rng.below(256)))
@@ -11,20 +11,20 @@ fn check_against_plain(sources: [u32], seed: u64) {
 }
 
 test "a pattern fetches any bytes in any order" (sources: List<u8>, seed: u64) {
-  check_against_plain(sources.map(at => u32(at)), seed)
+  check_against_plain(sources.map(at => Int(at)), seed)
 }
 
 test "sizes around a block's edge, and strides around a window's" {
   size = each(0, 1, 31, 32, 33, 127, 128, 129, 400)
   stride = each(0, 1, 15, 16, 17)
-  sources = List.filled_by(size, at => u32(at * stride))
+  sources = List.filled_by(size, at => at * stride)
   check_against_plain(sources, 1)
   check_against_plain(sources.reversed(), 2)
 }
 
 test "a block takes one step for each view, and masks are shared" {
   // Eight rows of 1,000 bytes, dealt out a byte at a time.
-  pattern = Pattern(10 * block_bytes, at => u32(at % 8 * 1000 + at / 8))
+  pattern = Pattern(10 * block_bytes, at => at % 8 * 1000 + at / 8)
   expect pattern.steps_per_block == List.filled(10, u8(8))
   expect pattern.masks.size == 8
 }

@@ -1,0 +1,66 @@
+import sim
+import ./model { Model, View, noise }
+import ./stripes { Pitch, Stripes }
+import ./units { Exact }
+import ./wall { Grid, WallSize }
+
+// At 254 dpi, a dot is a tenth of a millimeter.
+fn wall_of(stripes: Stripes, dots_across: Int, dots_up: Int, columns: Int) -> Wall {
+  dot: Exact = 0.1
+  Wall(
+    stripes,
+    254,
+    WallSize { width: dot * dots_across, height: dot * dots_up },
+    Grid { columns, rows: 1 },
+  )
+}
+
+// Weaves each panel by itself, and puts their rows side by side.
+fn rejoined_rows(wall: Wall, views: [View]) -> List<List<u8>> {
+  var rows = List.filled(wall.height, List<u8>())
+  for panel in wall.mounting_order() {
+    var weaver = Weaver(wall, panel.across, views.map(view => Dimensions {
+      width: view.width,
+      height: view.height,
+    }))
+
+    var dots = List.filled(panel.across.size() * 3, u8(0))
+    for y, edit joined in rows {
+      weaver.paint_row(y, edit dots, (view, row, column, edit pixels) => {
+        at = (row * views[view].width + column) * 3
+        pixels.copy_from(views[view].pixels[at..at + pixels.size])
+      })
+
+      joined.extend(dots)
+    }
+  }
+
+  rows
+}
+
+test "two views under two lenses, worked by hand" {
+  left = View { width: 2, height: 1, pixels: "aaabbb".bytes }
+  right = View { width: 1, height: 2, pixels: "XXXYYY".bytes }
+  wall = wall_of(Stripes(Pitch { dots: 5, lenses: 2 }, 2), 5, 2, each(1, 2))
+  expect rejoined_rows(wall, [left, right]).map(row => row.utf8_lossy())
+    == ["XXXaaaXXXXXXbbb", "YYYaaaYYYYYYbbb"]
+}
+
+type Few = Int where 1 <= it <= 5
+type Several = Int where 1 <= it <= 20
+
+test "the panels rejoin into the model's unsplit picture" (
+  view_count: Several,
+  denominator: Several,
+  spare: u8,
+  columns: Few,
+  height: Few,
+) {
+  numerator = view_count * denominator + spare
+  lenses = columns + Sim.below(20)
+  views = List.filled_by(view_count, seed => noise(1 + Sim.below(60), 1 + Sim.below(7), seed))
+  stripes = Stripes(Pitch { dots: numerator, lenses: denominator }, view_count)
+  wall = wall_of(stripes, (lenses * numerator).ceil_div(denominator), height, columns)
+  unsplit = Model { views, numerator, denominator, lenses, height }
+  expect rejoined_rows(wall, views) == List.filled_by(height, y => unsplit.row(y))
+}
