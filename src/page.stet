@@ -13,13 +13,25 @@ pub fn cell_size(dpi: Dpi) -> Int { dpi.ceil_div(50) }
 
 pub data Area { left: Int, top: Int, width: Size, height: Size }
 
+pub fn Area.right(self) -> Int { @left + @width }
+pub fn Area.bottom(self) -> Int { @top + @height }
+
+pub fn Area.grown(self, dots: Size) -> Area {
+  Area {
+    left: @left - dots,
+    top: @top - dots,
+    width: @width + 2 * dots,
+    height: @height + 2 * dots,
+  }
+}
+
 // Every row of a mark is the same, so it only holds one.
-pub type Mark { pub readonly area: Area, row: List<u8> }
+pub type Mark { area: Area, row: List<u8> }
 
 // Upright lines, in those of the page's columns for which `is_inked` is true.
 pub fn Mark.lines(area: Area, is_inked: fn(Int) -> Bool) -> Mark {
   var row = List<u8>()
-  for x in area.left..area.left + area.width {
+  for x in area.left..area.right() {
     row.grow_by(bytes_per_dot, if is_inked(x) { black } else { white })
   }
 
@@ -48,7 +60,7 @@ pub data Page { image: Image, marks: List<Mark> }
 fn Page.paint_row(self, y: Int, edit row: [u8]) {
   row.fill(white)
   for mark in @marks {
-    if not (mark.area.top <= y < mark.area.top + mark.area.height) { continue }
+    if not (mark.area.top <= y < mark.area.bottom()) { continue }
     start = mark.area.left * bytes_per_dot
     row[start..start + mark.row.size].copy_from(mark.row)
   }

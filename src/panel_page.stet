@@ -1,0 +1,88 @@
+// The page that a panel is printed on: its picture, in a margin that's trimmed off. Going out from
+// the picture, the margin has a frame of alignment lines, and then the crop marks and a label.
+
+import ./page { Area, Mark, Page }
+import ./tiff { Image }
+import ./units { Dpi }
+import ./wall { Panel, Wall }
+
+// Distances from the picture, in cells.
+const frame_start = 1
+const frame_end = 13
+const crop_mark_start = 15
+const label_top = 23
+const margin_cells = 24
+
+// The distance from the crop mark on the label's left.
+const label_indent = 3
+
+pub fn margin(dpi: Dpi) -> Size { margin_cells * page.cell_size(dpi) }
+
+pub fn picture_area(panel: Panel, dpi: Dpi) -> Area {
+  Area { left: margin(dpi), top: margin(dpi), width: panel.across.size(), height: panel.up.size() }
+}
+
+// `step` is the panel's place in the mounting order, counted from 0.
+pub fn lay_out(wall: Wall, panel: Panel, step: Int) -> Page {
+  cell = page.cell_size(wall.dpi)
+  picture = picture_area(panel, wall.dpi)
+
+  // The frame's lines run down the center of each lens, so when a sheet is square on the print and
+  // in step with it, the whole frame looks black from straight ahead.
+  var marks = frame_areas(picture, cell).map(area => Mark.lines(area, x => {
+    dot = panel.across.start + x - picture.left
+
+    // Beyond the wall's left edge, the lenses would be a mirror image of those on it.
+    wall.stripes.is_on_center_line(if dot < 0 { -1 - dot } else { dot })
+  }))
+
+  marks.append(crop_mark_areas(picture, cell).map(area => Mark.solid(area)))
+
+  // If a label is too long to go between the top crop marks, it goes after them.
+  text = "^ R{panel.row + 1}C{panel.column + 1}  {step + 1}/{wall.grid.columns * wall.grid.rows}"
+  label_room = label_indent * cell + page.label_width(text, cell)
+  label_start = if label_room <= picture.width { picture.left } else { picture.right() }
+  marks.append(
+    page.label(text, label_start + label_indent * cell, picture.top - label_top * cell, cell)
+  )
+
+  image = Image {
+    width: max(picture.right() + margin(wall.dpi), label_start + label_room),
+    height: picture.bottom() + margin(wall.dpi),
+    dpi: wall.dpi,
+  }
+
+  Page { image, marks }
+}
+
+fn frame_areas(picture: Area, cell: Int) -> [Area; 4] {
+  (inner, outer) = (picture.grown(frame_start * cell), picture.grown(frame_end * cell))
+  thickness = inner.left - outer.left
+  [
+    Area { ..outer, height: thickness },
+    Area { ..outer, top: inner.bottom(), height: thickness },
+    Area { ..outer, width: thickness },
+    Area { ..outer, left: inner.right(), width: thickness },
+  ]
+}
+
+// Each crop mark lies just outside the line of a cut, so that its inner edge is that line.
+fn crop_mark_areas(picture: Area, cell: Int) -> List<Area> {
+  (inner, outer) = (picture.grown(crop_mark_start * cell), picture.grown(margin_cells * cell))
+  (length, thickness) = (inner.left - outer.left, cell.ceil_div(3))
+
+  var areas = List<Area>()
+  for left in [picture.left - thickness, picture.right()] {
+    for top in [outer.top, inner.bottom()] {
+      areas.push(Area { left, top, width: thickness, height: length })
+    }
+  }
+
+  for top in [picture.top - thickness, picture.bottom()] {
+    for left in [outer.left, inner.right()] {
+      areas.push(Area { left, top, width: length, height: thickness })
+    }
+  }
+
+  areas
+}

@@ -1,0 +1,57 @@
+import ./prints { Print }
+import ./stripes { Pitch, Stripes }
+import ./units { Millimeters }
+import ./wall { Grid, WallSize }
+
+// Three views under lenses of four and a half dots, on two panels.
+fn small_wall(dpi: Dpi, width: Millimeters) -> Wall {
+  stripes = Stripes(Pitch { dots: 9, lenses: 2 }, 3)
+  Wall(stripes, dpi, WallSize { width, height: 2 }, Grid { columns: 2, rows: 1 })
+}
+
+fn sketch(wall: Wall, column: Int) -> List<Text> {
+  var file = List<u8>()
+  lay_out(wall, wall.panel(column, 0), column).write(bytes => file.extend(bytes), (_, _) => {})
+  Print(file).sketch()
+}
+
+test "no mark touches the picture, however narrow it is" {
+  (wall, column) = (small_wall(each(50, 72), each(5, 100)), each(0, 1))
+  rows = sketch(wall, column)
+  clear = picture_area(wall.panel(column, 0), wall.dpi).grown(1)
+  for y in clear.top..clear.bottom() {
+    expect rows[y][clear.left..clear.right()] == ".".repeat(clear.width)
+  }
+}
+
+test "the frame's lines continue the middle view's stripes, on all four sides" {
+  // This panel starts half a dot before its first lens does.
+  wall = small_wall(50, 100)
+  expect wall.panel(1, 0).across.start == 94
+  rows = sketch(wall, 1)
+  lines =
+    List.filled_by(125, x => if wall.stripes.view_at(81 + x) == 1 { "#" } else { "." }).join("")
+  for y in [11, 22, 28, 39] { expect rows[y][11..136] == lines }
+  expect rows[25][11..23] == lines[..12] and rows[25][124..136] == lines[113..]
+}
+
+test "the lines stay in step beyond the wall's left edge" {
+  // These are the nine dots on each side of it.
+  expect sketch(small_wall(50, 100), 0)[11][15..33] == "..#...##..##...#.."
+}
+
+test "the crop marks enclose exactly the picture" {
+  // The picture is 99 dots by 3.
+  rows = sketch(small_wall(50, 100), 1)
+  upright = "{".".repeat(23)}#{".".repeat(99)}#{".".repeat(23)}"
+  expect rows[0] == upright and rows.last() == upright
+  for x in [0, 146] {
+    expect rows.map(row => row[x..x + 1]).join("") == "{".".repeat(23)}#...#{".".repeat(23)}"
+  }
+}
+
+test "the label gives the panel's place and its step" {
+  wall = small_wall(50, 100)
+  marks = lay_out(wall, wall.panel(1, 0), 1).marks
+  expect page.label("^ R1C2  2/2", 27, 1, 1).all(mark => marks.has(mark))
+}
