@@ -7,7 +7,9 @@ import io
 import system
 import ./calibration
 import ./options { Calibrate, Command }
+import ./picture { Picture }
 import ./plan
+import ./weave
 
 const exit_refused: u8 = 1
 
@@ -22,7 +24,7 @@ fn save_folder<E>(out: cli.File, fill: fn(edit TreeWriter) fails E | error.Error
   }
 
   file_trees.save_tree_with(out.path(), options, fill) catch error.Error(e) {
-    fail error.other("couldn't create {out}: {e}")
+    fail error.other("couldn't create {out}: {e.text()}")
   }
 }
 
@@ -39,6 +41,11 @@ fn run(command: Command) {
   match command {
     :calibrate(request) => calibrate(request)
     :plan(pictures, job) => io.write_stdout(plan.describe(job.lay_out(pictures.views)))
+    :weave(files, job, request) => {
+      wall = job.lay_out(files.size)
+      views = files.map(file => Picture.open(file.path()))
+      save_folder(request.out, (edit folder) => weave.add_job(edit folder, wall, views))
+    }
   }
 }
 

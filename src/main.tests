@@ -1,8 +1,26 @@
 // These tests run the real main on a simulated machine.
-import server/scenarios { CommandResult, read_file, read_file_bytes, run_command }
+import server/scenarios {
+  CommandResult, check_all_or_nothing, check_concurrent, read_file, read_file_bytes, run_command,
+  write_file,
+}
+import ./model { Model, View, noise }
 import ./prints { Print }
 
-fn with_tool(scene: fn()) { scenarios.run(main, autostart: false, scene) }
+fn sample_views() -> List<View> { [noise(5, 4, 1), noise(40, 30, 2), noise(17, 11, 3)] }
+
+// The machine starts with the sample views, in the files a, b and c.
+fn with_tool(scene: fn()) {
+  views = sample_views().map(view => view.file())
+  scenarios.run(
+    main,
+    autostart: false,
+    files: [("a", views[0]), ("b", views[1]), ("c", views[2])],
+    scene,
+  )
+}
+
+// This has 17 lenses of 500/113 dots, and 11 rows of dots.
+const small_job = "--dpi 50 --lpi 11.3 --wall 40x6"
 
 fn refusal(exit_code: u8, message: Str) -> CommandResult {
   CommandResult { exit_code, stderr: "interlace: {message}\n" }
@@ -89,4 +107,96 @@ test "the largest numbers don't overflow" with scenarios {
     expect run_command("{job} --views 2").exit_code == 0
     expect run_command("{job} --views {Int.max_value()}").exit_code == 1
   })
+}
+
+// Finds the picture on a print as an installer would, between the crop marks, and returns its rows.
+fn trimmed(print: Print) -> List<List<u8>> {
+  sketch = print.sketch()
+  (left, right) = between_marks(sketch[sketch.size - 1])
+  (top, bottom) = between_marks(sketch.map(row => row[0]))
+  List.filled_by(bottom - top, y => copy print.dots(top + y, left, right))
+}
+
+fn between_marks(edge: [u8]) -> (Int, Int) {
+  (some(first), some(last)) = (edge.find('#'), edge.find_last('#')) else panic("no crop marks")
+  (first + 1, last)
+}
+
+test "however the wall is divided, its trimmed panels are the unsplit picture" with scenarios {
+  (columns, rows) = each((1, 1), (3, 2), (17, 1), (1, 11))
+  with_tool(() => {
+    expect run_command("weave a b c {small_job} --panels {columns}x{rows} -o job")
+      == CommandResult {}
+
+    var picture = List<List<u8>>()
+    for row in reverse 0..rows {
+      panels =
+        List.filled_by(columns, column => trimmed(print_at("job/r{row + 1}c{column + 1}.tif")))
+      for y in 0..panels[0].size { picture.push(panels.flat_map(panel => panel[y])) }
+    }
+
+    unsplit = Model {
+      views: sample_views(),
+      numerator: 500,
+      denominator: 113,
+      lenses: 17,
+      height: 11,
+    }
+
+    expect picture == List.filled_by(11, y => unsplit.row(y))
+  })
+}
+
+test "a job's folder has its plan and instructions" with scenarios {
+  with_tool(() => {
+    expect run_command("weave a b c {small_job} --panels 2x2 -o job") == CommandResult {}
+    planned = run_command("plan --views 3 {small_job} --panels 2x2").stdout
+    mounting = read_file("job/mounting.txt") else panic("it's missing")
+    expect mounting.starts_with(planned) and mounting.contains("a margin of 12.19 mm (24 dots)")
+  })
+}
+
+table BadJob | arguments: Str      | exit_code: u8 | message: Str {
+  crowded    | "a b c a b"         | 1             | "each of 5 views would get less than one dot per lens: there's only room for 4"
+  narrow     | "a b --panels 18x1" | 1             | "a panel would have no whole lens: the wall only has 17 in all"
+  missing    | "a x"               | 1             | `"x": no such file or folder`
+  not_ppm    | "a notes"           | 1             | `"notes": it isn't a binary PPM (P6) picture`
+  one_view   | "a"                 | 2             | "PICTURES: at least two are needed (see --help)"
+}
+
+test "a job that's refused says why, and saves nothing" with scenarios {
+  bad = each(BadJob.all)
+  with_tool(() => {
+    write_file("notes", "hello")
+    expect run_command("weave {bad.arguments} {small_job} -o job")
+      == refusal(bad.exit_code, bad.message)
+    expect read_file_bytes("job/r1c1.tif") is none and read_file("job/mounting.txt") is none
+  })
+}
+
+test "neither an earlier job nor a view is overwritten" with scenarios {
+  with_tool(() => {
+    expect run_command("weave a b {small_job} -o job") == CommandResult {}
+    before = (read_file_bytes("job/r1c1.tif"), read_file_bytes("a"))
+    for out in ["job", "a"] {
+      expect run_command("weave b a {small_job} -o {out}")
+        == refusal(1, "couldn't create {out}: it already exists")
+    }
+
+    expect (read_file_bytes("job/r1c1.tif"), read_file_bytes("a")) == before
+  })
+}
+
+test "whatever fails, a job's folder is complete or isn't there" with scenarios {
+  with_tool(() => check_all_or_nothing("weave a b {small_job} --panels 2x1 -o job"))
+}
+
+test "two jobs that race for one folder don't mix their panels" with scenarios {
+  with_tool(
+    () => check_concurrent(
+      "weave a b {small_job} --panels 2x1 -o job",
+      "weave b c {small_job} -o job",
+      busy: ["busy"],
+    )
+  )
 }

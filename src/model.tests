@@ -9,6 +9,8 @@ pub fn noise(width: Int, height: Int, seed: Int) -> View {
   View { width, height, pixels: List.filled_by(width * height * 3, _ => u8(rng.below(256))) }
 }
 
+pub fn View.file(self) -> List<u8> { concat(["P6\n{@width} {@height}\n255\n", @pixels]) }
+
 // A lens is numerator / denominator dots wide.
 pub data Model { views: List<View>, numerator: Int, denominator: Int, lenses: Int, height: Int }
 

@@ -10,6 +10,8 @@ import ./wall { Grid, Wall, WallSize }
 pub type Command =
   | calibrate(Calibrate)  // make a page of strips for measuring the lens spacing
   | plan(Plan, Job)       // print the panels' sizes and mounting order, without any pictures
+  // make the panels from PPM pictures, listed as they're seen from left to right
+  | weave(pictures: Pictures, Job, Weave)
 
 pub Command is cli.Cli
 
@@ -48,6 +50,14 @@ pub data Plan {
 pub Plan is cli.Cli
 
 pub type ViewCount = Int where it >= 2, "has to be at least 2"
+
+pub type Pictures = List<cli.File> where it.size >= 2, "at least two are needed"
+
+pub data Weave {
+  out: cli.File,  // the folder to create
+}
+
+pub Weave is cli.Cli { out as "-o --out FOLDER" }
 
 pub fn Job.lay_out(self, views: ViewCount) -> Wall {
   pitch = if @lpi is some(lpi) {

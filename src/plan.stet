@@ -1,8 +1,9 @@
 // The page that the installers work from: the job's measurements, and the mounting order.
 
 import unicode
+import ./panel_page
 import ./stripes { Pitch }
-import ./units { millimeters }
+import ./units { Dpi, millimeters }
 import ./wall { Panel, Wall }
 
 type RoundedDots = Decimal(4)
@@ -21,6 +22,19 @@ pub fn describe(wall: Wall) -> Text {
     position from the wall's bottom left corner, and not from the panel before it.
 
     {order_table(wall)}
+    """
+}
+
+pub fn instructions(dpi: Dpi) -> Text {
+  margin = panel_page.margin(dpi)
+  """
+    1. Print each panel at its actual size, with no scaling or smoothing. Its picture has
+       a margin of {millimeters(margin, dpi)} mm ({margin} dots), where the marks are.
+    2. Lay the lens sheet over the picture and its frame of lines. Turn and slide it until
+       the whole frame looks black from straight ahead, and then bond it.
+    3. Copy the label to the back. It has the panel's name and step, and its arrow points up.
+    4. Trim along the inner edges of the crop marks, and mount the panels with no gaps.
+
     """
 }
 
