@@ -13,7 +13,12 @@ pub type Picture { file: io.File, pub readonly header: Header }
 
 pub fn Picture.open(path: Path) -> Picture {
   file = io.open(path)
-  if file.stat().kind is not :file { fail file.error(:not_file) }
+  match file.stat().kind {
+    :file => {}
+    :folder => fail file.error(:is_folder)
+    else => fail file.error(:not_file)
+  }
+
   header = find_header(file) catch Problem(problem) { fail BadPicture { name: file.name, problem } }
   Picture { file, header }
 }

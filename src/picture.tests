@@ -14,6 +14,11 @@ test "a file that ends in its header is refused" {
   expect Picture.open("view.ppm") fails BadPicture { problem: :cut_short, .. }
 }
 
+test "a folder is refused as a folder" {
+  io.make_folders("views")
+  expect Picture.open("views") fails io.Error { reason: :is_folder, .. }
+}
+
 test "a file that shrinks after it's opened is noticed" {
   io.save("view.ppm", "P6 1 2 255 aaabbb")
   picture = Picture.open("view.ppm")
