@@ -19,4 +19,21 @@
    printed on the picture.
 5. A calibration strip has exactly the spacing that its label would give a wall.
 6. The mounting order has every panel once, and never before the ones below it and to its left.
-7. A job's folder is complete or isn't there, and nothing that already exists is overwritten.
+7. A job's folder is complete or isn't there, and no existing file is overwritten.
+
+## Other rules
+- The picture has as many whole lenses as fit on the wall, so it can be up to a lens narrower.
+- Columns share those lenses as evenly as they can. A panel can be up to a lens wider or narrower than
+  its share of the wall, so order sheets by the plan's sizes.
+- An edge that falls exactly halfway across a dot goes to the left.
+- Lenses are upright, and a printer's dots are square.
+- A job needs at least two views, and each panel needs a whole lens and a row of dots.
+- A calibration strip counts as two views, black and white, so it's refused below two dots per lens.
+- With an even number of strips, the extra one is below the spacing that was given.
+- Colors are copied as they are, and the prints have no color profile.
+- A view has to be a file and not a pipe. Anything after its pixels is ignored.
+- `--out` has to be a new or empty folder in one that exists, and can't be `.`. A run that's killed
+  leaves .partial-tree-of-NAME beside it, until the next run with that `--out`.
+- Numbers may have six decimal places. To keep the arithmetic in range, they stop at 10,000 dpi, a
+  length of 1 km, 0.01 to 10,000 lpi, a `--pitch` of 1 m, and 1,000 strips.
+- Memory grows with a panel's width in dots: about 110 MB for a single 100 m panel at 1440 dpi.
