@@ -1,6 +1,7 @@
 // Fills a job's folder with a print for each panel, and the page that says how to mount them.
 
 import file_trees { TreeWriter }
+import ./blocks { block_bytes }
 import ./panel_page
 import ./picture { Picture }
 import ./plan
@@ -9,7 +10,11 @@ import ./wall { Panel, Wall }
 import ./weaver { Weaver }
 
 pub fn add_job(edit folder: TreeWriter, wall: Wall, views: [Picture]) {
-  for step, panel in wall.mounting_order() { add_panel(edit folder, wall, panel, step, views) }
+  for step, panel in wall.mounting_order() {
+    folder.add_file("{plan.panel_name(panel)}.tif", write => {
+      blocks.regroup(block_bytes, write, add => write_print(wall, panel, step, views, add))
+    })
+  }
 
   folder.add_file(
     "mounting.txt",
@@ -17,17 +22,17 @@ pub fn add_job(edit folder: TreeWriter, wall: Wall, views: [Picture]) {
   )
 }
 
-fn add_panel(edit folder: TreeWriter, wall: Wall, panel: Panel, step: Int, views: [Picture]) {
+fn write_print<E>(wall: Wall, panel: Panel, step: Int, views: [Picture], add: fn([u8]) fails E) {
   page = panel_page.lay_out(wall, panel, step)
   area = panel_page.picture_area(panel, wall.dpi)
   rows_above = wall.height - panel.up.end
   var weaver = Weaver(wall, panel.across, views.map(view => view.header.dimensions))
-  folder.add_file("{plan.panel_name(panel)}.tif", add => page.write(add, (y, edit page_row) => {
+  page.write(add, (y, edit page_row) => {
     if y < area.top or y >= area.bottom() { return }
     weaver.paint_row(
       rows_above + y - area.top,
       edit page_row[area.left * bytes_per_dot..area.right() * bytes_per_dot],
       (view, row, column, edit pixels) => views[view].read(row, column, edit pixels),
     )
-  }))
+  })
 }
