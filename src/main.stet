@@ -44,7 +44,10 @@ fn run(command: Command) {
     :weave(files, job, request) => {
       wall = job.lay_out(files.size)
       views = files.map(file => Picture.open(file.path()))
-      save_folder(request.out, (edit folder) => weave.add_job(edit folder, wall, views))
+      save_folder(
+        request.out,
+        (edit folder) => weave.add_job(edit folder, request.out.path(), wall, views),
+      )
     }
   }
 }

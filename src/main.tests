@@ -1,7 +1,7 @@
 // These tests run the real main on a simulated machine.
 import server/scenarios {
-  CommandResult, check_all_or_nothing, check_concurrent, read_file, read_file_bytes, run_command,
-  write_file,
+  CommandResult, check_all_or_nothing, check_concurrent, main_host, read_file, read_file_bytes,
+  run_command, write_file,
 }
 import ./model { Model, View, noise }
 import ./prints { Print }
@@ -199,4 +199,27 @@ test "two jobs that race for one folder don't mix their panels" with scenarios {
       busy: ["busy"],
     )
   )
+}
+
+test "a disk that fills up is reported, and nothing is saved" with scenarios {
+  with_tool(() => {
+    main_host().edit_disk(disk => { disk.free_bytes = 5000 })
+    expect run_command("weave a b {small_job} -o job")
+      == refusal(1, "couldn't create job: the disk is full")
+    expect read_file_bytes("job/r1c1.tif") is none and read_file("job/mounting.txt") is none
+  })
+}
+
+test "a folder whose draft can't be found gets the same files" with scenarios {
+  with_tool(() => {
+    long_name = "x".repeat(250)
+    for out in ["job", long_name] {
+      expect run_command("weave a b c {small_job} --panels 2x1 -o {out}") == CommandResult {}
+    }
+
+    for name in ["r1c1.tif", "r1c2.tif", "mounting.txt"] {
+      expected = read_file_bytes("job/{name}") else panic("it's missing")
+      expect read_file_bytes("{long_name}/{name}") == expected
+    }
+  })
 }

@@ -1,0 +1,74 @@
+// The unfinished folder of a `file_trees.save_tree_with`, opened so that it can be filled quickly.
+//
+// Nearly all of a job's time is the kernel's and the disk's. A TreeWriter fills one file at a time,
+// and leaves the disk idle until the cache is full. Through a Draft, several files are filled at
+// once while the disk works. The save still locks the folder, syncs all of it and puts it in place.
+
+import cores
+import error
+import file_details
+import io
+import system { Disk, FsError }
+import tasks
+import unix { FileInfo }
+
+// This many can keep a fast disk busy, and more would only take memory.
+const max_writers = 8
+
+const sync_interval = 10ms
+
+pub type Draft { folder: io.Folder }
+
+// Finds the draft of `out`, to which only `first_file` has been added. Returns none unless it's in
+// its usual place, which it isn't if `out` has a very long name, or an earlier run's is in the way.
+pub fn Draft.find(out: Path, first_file: Str) -> Draft? {
+  name = concat([".partial-tree-of-", (try out.name()).bytes])
+  :ok(parent) = FileInfo.open_parent(out, :manage) else return none
+  :ok(handle) = Disk.open(parent.entry(name), :manage, :private) else return none
+  {
+    stage = file_details.folder_of(io.File.of(handle, name.utf8_lossy()))
+    [only] = stage.list().filter(entry => entry.stat.kind is :folder) else return none
+    folder = stage.subfolder(only.name)
+    if folder.list_names() == [first_file] { Draft { folder } } else { none }
+  } catch io.Error(_) {
+    none
+  }
+}
+
+// Calls `write` for each of `count` files of about one size, on several threads. There may be more
+// threads than cores, so that six files don't leave two of four cores idle for half of the time.
+pub fn write_together<E: Copy>(count: Size, write: concurrent fn(Int) fails E) {
+  writers = min(count, min(2 * cores.count(), max_writers))
+  cores.each(writers, writer => {
+    for index in writer..count by writers { write(index) }
+  })
+}
+
+// Does what `TreeWriter.add_file` does, and fails in the same words, but has no buffer.
+pub fn Draft.add_file<E>(
+  self,
+  name: Str,
+  fill: fn(fn([u8]) fails error.Error) fails E | error.Error,
+) {
+  file = @folder.create_new(name, replacing: none, mode: 0o666) catch e { fail e.reason.error() }
+  _ = tasks.all(
+    () => {
+      var size = 0
+      fill(bytes => {
+        file.write_at(size, bytes) catch e { fail e.reason.error() }
+        size += bytes.size
+        if not tasks.yield_now() { fail FsError.canceled.error() }
+      })
+
+      tasks.cancel_siblings()
+    },
+    () => keep_syncing(file) catch e { fail e.reason.error() },
+  )
+
+  file.close() catch e { fail e.reason.error() }
+}
+
+// A sync that has begun is always waited for, since no later one would report what it lost.
+fn keep_syncing(file: io.File) {
+  while tasks.sleep(sync_interval) is :woke { tasks.uncanceled(forever, () => file.sync()) }
+}

@@ -1,0 +1,54 @@
+import file_trees
+import system { FakeDisk }
+import unix { FakeProcess, Process }
+
+with Fs, Disk, FileInfo, FileControl = FakeDisk.new(), Process = FakeProcess.new()
+
+fn save_by_draft<E>(out: Path, fill: fn(Draft) fails E | error.Error) {
+  file_trees.save_tree_with(out, system.TreeOptions { max_total_bytes: 100 }, (edit tree) => {
+    tree.add_file("first", add => add("1"))
+    expect Draft.find(out, "another") is none
+    fill(Draft.find(out, "first") else fail error.other("no draft was found"))
+  })
+}
+
+// Takes long enough for each piece but the last to be synced on the way.
+fn add_slowly(draft: Draft, name: Str) {
+  draft.add_file(name, add => {
+    for piece in ["one ", "two ", name] {
+      _ = tasks.sleep(2 * sync_interval)
+      add(piece)
+    }
+  })
+}
+
+test "files that are written together all survive a power cut" {
+  count = each(1, 3, max_writers + 1)
+  out: Path = if each(true, false) { "job" } else { "./job/" }
+  save_by_draft(out, draft => write_together(count, index => add_slowly(draft, "{index}")))
+  Disk.restart(each(0..4))
+  expect io.list_names("job").size == count + 1
+  for index in 0..count { expect io.read_text("job/{index}") == "one two {index}" }
+}
+
+test "a sync that fails on the way fails the save, though later ones would work" {
+  expect save_by_draft("job", draft => {
+    Disk.failing_syncs = 1
+    write_together(3, index => add_slowly(draft, "{index}"))
+  }) fails error.Error { .. }
+
+  expect Disk.failing_syncs == 0 and io.list_names(".").is_empty()
+}
+
+test "whatever fails among several writers, a folder that's there is complete" {
+  simulate(() => {
+    save_by_draft(
+      "job",
+      draft => write_together(2, index => add_slowly(draft, "{index}")),
+    ) catch _ {}
+  })
+
+  Disk.restart(0)
+  if not io.exists("job") { return }
+  for index in 0..2 { expect io.read_text("job/{index}") == "one two {index}" }
+}
