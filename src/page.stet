@@ -67,11 +67,13 @@ fn Page.paint_row(self, y: Int, edit row: [u8]) {
 }
 
 // Passes the page to `add` as a TIFF file. `finish_row` may paint over each row before it goes.
+// What it paints stays for the following rows, until a mark begins or ends.
 pub fn Page.write<E>(self, add: fn([u8]) fails E, finish_row: fn(Int, edit [u8]) fails E) {
   add(@image.header())
+  edges = Set.of(@marks.flat_map(mark => [mark.area.top, mark.area.bottom()]))
   var row = List.filled(@image.row_bytes(), white)
   for y in 0..@image.height {
-    @paint_row(y, edit row)
+    if edges.has(y) { @paint_row(y, edit row) }
     finish_row(y, edit row)
     add(row)
   }

@@ -1,5 +1,7 @@
 import ./prints { Print }
 
+type Few = Int where 0 <= it <= 5
+
 fn sketch(width: Int, height: Int, marks: [Mark]) -> List<Text> {
   var file = List<u8>()
   Page { image: Image { width, height, dpi: 50 }, marks }.write(
@@ -26,4 +28,21 @@ test "a label can be read" {
     ..#......#...##...#####.
     """
   expect sketch(24, 7, label("^4.2", 0, 0, 1)).join("\n") == expected
+}
+
+// The plain version asks every mark about every dot.
+test "marks that overlap match the plain version" (corners: List<(Few, Few, Few, Few)>) {
+  areas = corners.map(((left, top, width, height)) => Area { left, top, width, height })
+  plain = List.filled_by(
+    10,
+    y => List
+      .filled_by(10, x => {
+        last =
+          areas.last_where(area => area.left <= x < area.right() and area.top <= y < area.bottom())
+        if last is some(area) and (x + area.top) % 3 > 0 { "#" } else { "." }
+      })
+      .join(""),
+  )
+
+  expect sketch(10, 10, areas.map(area => Mark.lines(area, x => (x + area.top) % 3 > 0))) == plain
 }

@@ -20,8 +20,7 @@ type Mask = [u8; block_bytes]
 type Step { window: Size, mask: Size }
 
 pub type Pattern {
-  // The source and the output need at least these sizes. They include some padding, since windows
-  // are loaded whole, and blocks are stored whole.
+  // The source needs at least this size. It includes some padding, since windows are loaded whole.
   pub readonly source_size: Size = 0,
   pub readonly output_size: Size = 0,
 
@@ -34,7 +33,7 @@ pub type Pattern {
 
 // Builds the pattern for `size` bytes of output, in which byte i comes from `source_of(i)`.
 pub fn Pattern.new(size: Size, source_of: fn(Int) -> Size) -> Pattern {
-  var pattern = Pattern { output_size: size.round_up(block_bytes) }
+  var pattern = Pattern { output_size: size }
   var mask_numbers = Map<Mask, Size>()
   for start in 0..size by block_bytes {
     sources = List.filled_by(min(block_bytes, size - start), lane => source_of(start + lane))
@@ -68,9 +67,9 @@ fn shuffles_for(sources: [Size]) -> List<(Size, Mask)> {
 }
 
 pub simd fn Pattern.apply(self, source: [u8], edit output: [u8]) {
-  require source.size >= @source_size, output.size >= @output_size
+  require source.size >= @source_size, output.size == @output_size
 
-  var first: Size = 0
+  var first: Size = 0, last_block = [u8(0); block_bytes]
   for index, count in @steps_per_block {
     var block = [[u8(0); vector_bytes]; block_vectors]
     for step in @steps[first..first + count] {
@@ -85,11 +84,22 @@ pub simd fn Pattern.apply(self, source: [u8], edit output: [u8]) {
       }
     }
 
-    edit target = output[index * block_bytes..(index + 1) * block_bytes]
-    for vector in 0..block_vectors {
-      target[vector * vector_bytes..(vector + 1) * vector_bytes].copy_from(block[vector])
+    start = index * block_bytes
+    if output.size - start >= block_bytes {
+      store(block, edit output[start..start + block_bytes])
+    } else {
+      store(block, edit last_block)
     }
 
     first += count
+  }
+
+  left_over = output.size % block_bytes
+  output[output.size - left_over..].copy_from(last_block[..left_over])
+}
+
+inline fn store(block: [[u8; vector_bytes]; block_vectors], edit target: [u8]) {
+  for vector in 0..block_vectors {
+    target[vector * vector_bytes..(vector + 1) * vector_bytes].copy_from(block[vector])
   }
 }

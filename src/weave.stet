@@ -37,6 +37,8 @@ fn write_print<E>(wall: Wall, panel: Panel, step: Int, views: [Picture], write: 
   rows_above = wall.height - panel.up.end
   var weaver = Weaver(wall, panel.across, views.map(view => view.header.dimensions))
   blocks.regroup(block_bytes, write, add => page.write(add, (y, edit page_row) => {
+    // The crop marks end at the picture's top and begin at its bottom, and no mark does either in
+    // between. So a row keeps what the weaver painted for exactly as long as it should.
     if y < area.top or y >= area.bottom() { return }
     weaver.paint_row(
       rows_above + y - area.top,

@@ -26,11 +26,9 @@ type Piece {
 
 pub type Weaver {
   wall_height: Size,
-  row_bytes: Size,
   pattern: Pattern,
   pieces: List<Piece>,
   source: List<u8>,  // the pieces, end to end
-  woven: List<u8>,
 }
 
 pub fn Weaver.new(wall: Wall, across: Span, views: [Dimensions]) -> Weaver {
@@ -53,15 +51,15 @@ pub fn Weaver.new(wall: Wall, across: Span, views: [Dimensions]) -> Weaver {
   row_bytes = across.size() * bytes_per_pixel
   pattern = Pattern(row_bytes, at => pixel_sources[at / bytes_per_pixel] + at % bytes_per_pixel)
   source = List.filled(pattern.source_size, u8(0))
-  woven = List.filled(pattern.output_size, u8(0))
-  Weaver { wall_height: wall.height, row_bytes, pattern, pieces, source, woven }
+  Weaver { wall_height: wall.height, pattern, pieces, source }
 }
 
 fn column_at(wall: Wall, dot: Int, view: Dimensions) -> Size {
   pixel_at(wall.stripes.lens_at(dot), wall.lenses, view.width)
 }
 
-// Fills `dots` with the panel's part of the row that's `y` dots from the top of the wall.
+// Fills `dots` with the panel's part of the row that's `y` dots from the top of the wall. They
+// have to be as the last call left them, since they aren't touched if the row is the same.
 // `read_pixels(view, row, column, pixels)` has to fill `pixels` from that place in that view.
 pub fn Weaver.paint_row<E>(
   edit self,
@@ -79,6 +77,5 @@ pub fn Weaver.paint_row<E>(
     has_changed = true
   }
 
-  if has_changed { @pattern.apply(@source, edit @woven) }
-  dots.copy_from(@woven[..@row_bytes])
+  if has_changed { @pattern.apply(@source, edit dots) }
 }

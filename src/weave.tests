@@ -1,0 +1,50 @@
+import io
+import sim
+import system { FakeDisk }
+import ./model { Model, noise }
+import ./prints { Print }
+import ./stripes { Pitch, Stripes }
+import ./wall { Grid, WallSize }
+
+with Fs, Disk, FileInfo, FileControl = FakeDisk.new()
+
+// This covers cells of one to four dots.
+type LowDpi = Int where 20 <= it <= 160
+
+// The plain version pastes each of the model's rows into a page that has only its marks.
+test "a print is its marks and the model's picture, and nothing else" (dpi: LowDpi) {
+  views = List.filled_by(2 + Sim.below(3), seed => noise(1 + Sim.below(30), 1 + Sim.below(9), seed))
+  pitch = Pitch { dots: 7 * views.size + Sim.below(20), lenses: 7 }
+  size = WallSize { width: 20, height: 5 }
+  wall = Wall(Stripes(pitch, views.size), dpi, size, Grid { columns: 2, rows: 2 })
+  step = Sim.below(4)
+  panel = wall.mounting_order()[step]
+
+  var marks_only = List<u8>()
+  panel_page.lay_out(wall, panel, step).write(bytes => marks_only.extend(bytes), (_, _) => {})
+  var plain = Print(marks_only)
+  unsplit = Model {
+    views,
+    numerator: pitch.dots,
+    denominator: 7,
+    lenses: wall.lenses,
+    height: wall.height,
+  }
+
+  margin = panel_page.margin(dpi)
+  for y in 0..panel.up.size() {
+    row = unsplit.row(wall.height - panel.up.end + y)
+    dots = row[panel.across.start * 3..panel.across.end * 3]
+    start = ((margin + y) * plain.width + margin) * 3
+    plain.bytes[start..start + dots.size].copy_from(dots)
+  }
+
+  pictures = List.filled_by(views.size, index => {
+    io.save("./{index}.ppm", views[index].file())
+    Picture.open("./{index}.ppm")
+  })
+
+  var file = List<u8>()
+  write_print(wall, panel, step, pictures, bytes => file.extend(bytes))
+  expect Print(file) == plain
+}
