@@ -1,6 +1,7 @@
 // A white page with black marks on it. A page can be gigabytes, so it's only ever painted a row at
 // a time. Positions are in dots, from its top left corner.
 
+import bitset { BitSet }
 import ./font
 import ./tiff { Image, bytes_per_dot }
 import ./units { Dpi }
@@ -25,17 +26,17 @@ pub fn Area.grown(self, dots: Size) -> Area {
   }
 }
 
-// Every row of a mark is the same, so it only holds one.
-pub type Mark { area: Area, row: List<u8> }
+// Every row of a mark is the same, so it only holds which columns are inked, from its left edge.
+pub type Mark { area: Area, inked: BitSet }
 
 // Upright lines, in those of the page's columns for which `is_inked` is true.
 pub fn Mark.lines(area: Area, is_inked: fn(Int) -> Bool) -> Mark {
-  var row = List<u8>()
-  for x in area.left..area.right() {
-    row.grow_by(bytes_per_dot, if is_inked(x) { black } else { white })
+  var inked = BitSet()
+  for x in 0..area.width {
+    if is_inked(area.left + x) { inked.add(x) }
   }
 
-  Mark { area, row }
+  Mark { area, inked }
 }
 
 pub fn Mark.solid(area: Area) -> Mark { Mark.lines(area, _ => true) }
@@ -61,8 +62,11 @@ fn Page.paint_row(self, y: Int, edit row: [u8]) {
   row.fill(white)
   for mark in @marks {
     if not (mark.area.top <= y < mark.area.bottom()) { continue }
-    start = mark.area.left * bytes_per_dot
-    row[start..start + mark.row.size].copy_from(mark.row)
+    edit dots = row[mark.area.left * bytes_per_dot..mark.area.right() * bytes_per_dot]
+    dots.fill(white)
+    mark.inked.each_in(0, mark.area.width, x => {
+      for color in 0..bytes_per_dot { dots[x * bytes_per_dot + color] = black }
+    })
   }
 }
 

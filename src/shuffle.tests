@@ -25,6 +25,14 @@ test "sizes around a block's edge, and strides around a window's" {
 test "a block takes one step for each view, and masks are shared" {
   // Eight rows of 1,000 bytes, dealt out a byte at a time.
   pattern = Pattern(10 * block_bytes, at => at % 8 * 1000 + at / 8)
-  expect pattern.steps_per_block == List.filled(10, u8(8))
+  expect pattern.steps_per_block == List.filled(10, u16(8))
   expect pattern.masks.size == 8
+}
+
+test "sources may be further apart than one step can skip" {
+  far = 2 * max_skip + 12
+  pattern = Pattern(2, at => [far, 5][at])
+  expect pattern.steps.map(step => Int(step.skip)) == [5, max_skip, max_skip, 7]
+  expect pattern.steps.map(step => pattern.masks[step.mask].find(0)) == [1, none, none, 0]
+  expect pattern.steps_per_block == [4] and pattern.source_size == far + window_bytes
 }

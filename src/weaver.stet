@@ -42,14 +42,18 @@ pub fn Weaver.new(wall: Wall, across: Span, views: [Dimensions]) -> Weaver {
     start = end
   }
 
-  pixel_sources = List.filled_by(across.size(), x => {
-    view = wall.stripes.view_at(across.start + x)
-    column = column_at(wall, across.start + x, views[view])
-    pieces[view].place.start + (column - pieces[view].first_column) * bytes_per_pixel
+  var pixel_source = 0
+  pattern = Pattern(across.size() * bytes_per_pixel, at => {
+    (dot, color) = (across.start + at / bytes_per_pixel, at % bytes_per_pixel)
+    if color == 0 {
+      view = wall.stripes.view_at(dot)
+      columns = column_at(wall, dot, views[view]) - pieces[view].first_column
+      pixel_source = pieces[view].place.start + columns * bytes_per_pixel
+    }
+
+    pixel_source + color
   })
 
-  row_bytes = across.size() * bytes_per_pixel
-  pattern = Pattern(row_bytes, at => pixel_sources[at / bytes_per_pixel] + at % bytes_per_pixel)
   source = List.filled(pattern.source_size, u8(0))
   Weaver { wall_height: wall.height, pattern, pieces, source }
 }
