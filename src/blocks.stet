@@ -1,9 +1,10 @@
 // Regroups a file's bytes into blocks of one size.
 //
 // Linux caches a write in as few pieces as its size and alignment allow, and pays for each piece
-// again when it goes to the disk. So aligned blocks take about half the time that rows do.
+// again when it goes to the disk. So aligned blocks cost it less than rows do.
 
-pub const block_bytes = 256 * 1024
+// Half and twice this size were a little slower.
+pub const block_bytes = 128 * 1024
 
 // Passes on all that `fill` adds, `size` bytes at a time. Only the last block may be shorter.
 pub fn regroup<E>(size: Size, write: fn([u8]) fails E, fill: fn(fn([u8]) fails E) fails E) {
