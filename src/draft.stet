@@ -10,10 +10,14 @@ import file_details
 import io
 import system { Disk, FsError }
 import tasks
-import unix { FileInfo }
+import unix { FileInfo, Process }
 
 // This many can keep a fast disk busy, and more would only take memory.
 const max_writers = 8
+
+// Generous counts of the file descriptors that the save and each writer's thread keep open.
+const save_descriptors = 16
+const writer_descriptors = 4
 
 const sync_interval = 10ms
 
@@ -35,10 +39,21 @@ pub fn Draft.find(out: Path, first_file: Str) -> Draft? {
   }
 }
 
-// Calls `write` for each of `count` files of about one size, on several threads. There may be more
-// threads than cores, so that six files don't leave two of four cores idle for half of the time.
-pub fn write_together<E: Copy>(count: Size, write: concurrent fn(Int) fails E) {
-  writers = min(count, min(2 * cores.count(), max_writers))
+// There may be more writers than cores, so that six files don't leave two of four cores idle for
+// half of the time.
+pub fn writer_count(files: Size, open_inputs: Size) -> Int {
+  var writers = min(files, min(2 * cores.count(), max_writers))
+  if Process.resource_limit(:files) is :ok(limit, _) {
+    writers = min(writers, (limit - open_inputs - save_descriptors) / writer_descriptors)
+  }
+
+  max(writers, 1)
+}
+
+// Calls `write` for each of `count` files of about one size, with a thread for each writer.
+pub fn write_together<E: Copy>(count: Size, writers: Int, write: concurrent fn(Int) fails E) {
+  require writers >= 1
+
   cores.each(writers, writer => {
     for index in writer..count by writers { write(index) }
   })

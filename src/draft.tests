@@ -25,7 +25,10 @@ fn add_slowly(draft: Draft, name: Str) {
 test "files that are written together all survive a power cut" {
   count = each(1, 3, max_writers + 1)
   out: Path = if each(true, false) { "job" } else { "./job/" }
-  save_by_draft(out, draft => write_together(count, index => add_slowly(draft, "{index}")))
+  save_by_draft(
+    out,
+    draft => write_together(count, min(count, max_writers), index => add_slowly(draft, "{index}")),
+  )
   Disk.restart(each(0..4))
   expect io.list_names("job").size == count + 1
   for index in 0..count { expect io.read_text("job/{index}") == "one two {index}" }
@@ -34,7 +37,7 @@ test "files that are written together all survive a power cut" {
 test "a sync that fails on the way fails the save, though later ones would work" {
   expect save_by_draft("job", draft => {
     Disk.failing_syncs = 1
-    write_together(3, index => add_slowly(draft, "{index}"))
+    write_together(3, 3, index => add_slowly(draft, "{index}"))
   }) fails error.Error { .. }
 
   expect Disk.failing_syncs == 0 and io.list_names(".").is_empty()
@@ -44,7 +47,7 @@ test "whatever fails among several writers, a folder that's there is complete" {
   simulate(() => {
     save_by_draft(
       "job",
-      draft => write_together(2, index => add_slowly(draft, "{index}")),
+      draft => write_together(2, 2, index => add_slowly(draft, "{index}")),
     ) catch _ {}
   })
 

@@ -18,7 +18,7 @@ pub fn add_job(edit folder: TreeWriter, out: Path, wall: Wall, views: [Picture])
 
   panels = wall.mounting_order()
   if Draft.find(out, mounting_name) is some(found) {
-    draft.write_together(panels.size, step => {
+    draft.write_together(panels.size, draft.writer_count(panels.size, views.size), step => {
       panel = panels[step]
       found.add_file(print_name(panel), write => write_print(wall, panel, step, views, write))
     })

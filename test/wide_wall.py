@@ -8,6 +8,7 @@ import functools
 import math
 import os
 import random
+import resource
 import struct
 import subprocess
 from fractions import Fraction
@@ -74,3 +75,12 @@ for panel in panels:
 for y in range(HEIGHT):
     view_rows = tuple(math.floor((y + HALF) * height / HEIGHT) for _, height, _ in VIEWS)
     assert b"".join(panel[y] for panel in panels) == unsplit_row(view_rows), f"row {y} differs"
+
+# With too few descriptors for a thread for each panel, the job is still done.
+subprocess.run(
+    [os.environ["PROGRAM"], "weave", *names, *job.split(), "--out", "cramped"],
+    preexec_fn=lambda: resource.setrlimit(resource.RLIMIT_NOFILE, (32, 32)),
+    check=True,
+)
+for path in Path("job").iterdir():
+    assert Path("cramped", path.name).read_bytes() == path.read_bytes(), f"{path.name} differs"
