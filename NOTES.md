@@ -7,7 +7,8 @@
 - **Do the panels touch?** They're taken to butt together, since they have to rejoin into the
   unsplit picture. Nothing is left out for a gap or a frame, and there's no bleed.
 - **Which file formats does the print shop use?** The spec names none. Views are binary PPM, and
-  prints are uncompressed RGB TIFF, which can state the printer's resolution exactly.
+  prints are uncompressed RGB TIFF, which can state the printer's resolution exactly. Most rows
+  repeat the one above, so a compressed TIFF could be much smaller, and quicker to write.
 
 ## Rules that must always hold
 1. Every lens covers one stripe from every view, in order. A job is refused if, and only if, its
@@ -36,4 +37,7 @@
   leaves .partial-tree-of-NAME beside it, until the next run with that `--out`.
 - Numbers may have six decimal places. To keep the arithmetic in range, they stop at 10,000 dpi, a
   length of 1 km, 0.01 to 10,000 lpi, a `--pitch` of 1 m, and 1,000 strips.
-- Memory grows with a panel's width in dots: about 110 MB for a single 100 m panel at 1440 dpi.
+- Memory grows with a panel's width in dots: about 36 MB for a single 100 m panel at 1440 dpi. Each
+  panel that's being written needs its own.
+- Panels are written one at a time, which is slower, if `--out` has a very long name, or if a killed
+  run's leftover was copied or opened to other users.
