@@ -23,9 +23,20 @@ const sync_interval = 10ms
 
 pub type Draft { folder: io.Folder }
 
-// Finds the draft of `out`, to which only `first_file` has been added. Returns none unless it's in
-// its usual place, which it isn't if `out` has a very long name, or an earlier run's is in the way.
-pub fn Draft.find(out: Path, first_file: Str) -> Draft? {
+// Finds the draft of `out`, to which nothing has been added. Returns none unless it's in its usual
+// place, which it isn't if `out` has a very long name, or an earlier run's is in the way.
+//
+// A killed run's leftover can have the same name and the same files. So `add_first_file`, which is
+// always called, has to add one through the save, and the draft is the folder in which it appears.
+pub fn Draft.find<E>(out: Path, add_first_file: fn() fails E) -> Draft? {
+  candidate = empty_folder_in_usual_place(out)
+  add_first_file()
+  folder = try take candidate
+  names = folder.list_names() catch io.Error(_) { return none }
+  if names.size == 1 { Draft { folder } } else { none }
+}
+
+fn empty_folder_in_usual_place(out: Path) -> io.Folder? {
   name = concat([".partial-tree-of-", (try out.name()).bytes])
   :ok(parent) = FileInfo.open_parent(out, :manage) else return none
   :ok(handle) = Disk.open(parent.entry(name), :manage, :private) else return none
@@ -33,7 +44,7 @@ pub fn Draft.find(out: Path, first_file: Str) -> Draft? {
     stage = file_details.folder_of(io.File.of(handle, name.utf8_lossy()))
     [only] = stage.list().filter(entry => entry.stat.kind is :folder) else return none
     folder = stage.subfolder(only.name)
-    if folder.list_names() == [first_file] { Draft { folder } } else { none }
+    if folder.list_names().is_empty() { folder } else { none }
   } catch io.Error(_) {
     none
   }

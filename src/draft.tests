@@ -6,10 +6,21 @@ with Fs, Disk, FileInfo, FileControl = FakeDisk.new(), Process = FakeProcess.new
 
 fn save_by_draft<E>(out: Path, fill: fn(Draft) fails E | error.Error) {
   file_trees.save_tree_with(out, system.TreeOptions { max_total_bytes: 100 }, (edit tree) => {
-    tree.add_file("first", add => add("1"))
-    expect Draft.find(out, "another") is none
-    fill(Draft.find(out, "first") else fail error.other("no draft was found"))
+    expect Draft.find(out, () => {}) is none
+    found = Draft.find(out, () => tree.add_file("first", add => add("1")))
+    fill(found else fail error.other("no draft was found"))
   })
+}
+
+test "a leftover in the usual place isn't taken for a draft that's somewhere else" {
+  leftover: Path = ".partial-tree-of-job/.partial-tree-1"
+  io.make_folders(leftover)
+  for name in ["first", "second"].first_items(each(0..=2)) { io.save("{leftover}/{name}", "1") }
+  file_trees.save_tree_with("other", system.TreeOptions { max_total_bytes: 100 }, (edit tree) => {
+    expect Draft.find("job", () => tree.add_file("first", add => add("1"))) is none
+  })
+
+  expect io.list_names("other") == ["first"]
 }
 
 // Takes long enough for each piece but the last to be synced on the way.

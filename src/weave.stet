@@ -14,10 +14,9 @@ const mounting_name = "mounting.txt"
 
 // `folder` is being saved as `out`.
 pub fn add_job(edit folder: TreeWriter, out: Path, wall: Wall, views: [Picture]) {
-  folder.add_file(mounting_name, add => add("{plan.describe(wall)}\n{plan.instructions(wall.dpi)}"))
-
+  mounting = "{plan.describe(wall)}\n{plan.instructions(wall.dpi)}"
   panels = wall.mounting_order()
-  if Draft.find(out, mounting_name) is some(found) {
+  if Draft.find(out, () => folder.add_file(mounting_name, add => add(mounting))) is some(found) {
     draft.write_together(panels.size, draft.writer_count(panels.size, views.size), step => {
       panel = panels[step]
       found.add_file(print_name(panel), write => write_print(wall, panel, step, views, write))
