@@ -2,9 +2,9 @@
 
 import cli
 import ./calibration { StripCount }
-import ./stripes { Stripes }
+import ./stripes { Stripes, TooManyViews }
 import ./units { Dpi, LensWidth, Lpi, LpiStep, Millimeters }
-import ./wall { Grid, Wall, WallSize }
+import ./wall { Grid, Wall, WallSize, dots_fit, lenses_fit }
 
 // Weaves pictures into stripes for a wall of lenticular panels.
 pub type Command =
@@ -60,6 +60,24 @@ pub data Weave {
 pub Weave is cli.Cli { out as "-o --out FOLDER" }
 
 pub fn Job.lay_out(self, views: ViewCount) -> Wall {
+  // As it was typed, a lens is `dots` / `lenses` dots wide, and the wall has exactly that ratio.
+  spec dots = @dpi * if @pitch is some(width) { width.units } else { 1_000_000 }
+  spec lenses = if @lpi is some(typed) { typed.units } else { 25_400_000 }
+  claim if succeeds {
+    result.stripes.pitch.dots * lenses == result.stripes.pitch.lenses * dots
+  }
+
+  // It's refused for its views exactly when each would get less than a dot.
+  claim (fails TooManyViews) == (dots < views * lenses)
+
+  claim if succeeds {
+    result.stripes.views == views
+      and result.dpi == @dpi
+      and result.grid == @panels
+      and lenses_fit(result.lenses, result.stripes.pitch, @wall.width, @dpi)
+      and dots_fit(result.height, @wall.height, @dpi)
+  }
+
   pitch = if @lpi is some(lpi) {
     units.pitch_of_lpi(lpi, @dpi)
   } else {

@@ -1,6 +1,6 @@
 // The wall, how it's divided into panels, and the order in which they're mounted.
 
-import ./stripes { Lens, Stripes, is_nearest }
+import ./stripes { Lens, Pitch, Stripes, is_nearest }
 import ./units { Dots, Dpi, Millimeters, whole_dots_in, whole_lenses_in }
 
 pub type Count = Int where it >= 1
@@ -65,7 +65,33 @@ pub type Wall {
 }
   claim @grid.columns <= @lenses and @grid.rows <= @height
 
+// An inch is 25,400,000 of a length's units.
+pub spec fn dots_fit(dots: Int, length: Millimeters, dpi: Dpi) -> Bool {
+  dots * 25_400_000 <= length.units * dpi
+}
+
+pub spec fn lenses_fit(lenses: Int, pitch: Pitch, length: Millimeters, dpi: Dpi) -> Bool {
+  lenses * pitch.dots * 25_400_000 <= length.units * dpi * pitch.lenses
+}
+
 pub fn Wall.new(stripes: Stripes, dpi: Dpi, size: WallSize, grid: Grid) -> Wall {
+  // A wall is refused exactly when it can't give each column a lens, and each row a dot.
+  spec is_wide_enough = lenses_fit(grid.columns, stripes.pitch, size.width, dpi)
+  claim succeeds == (is_wide_enough and dots_fit(grid.rows, size.height, dpi))
+  claim (fails TooSmall.narrow(_)) == not is_wide_enough
+
+  // It has all the whole lenses and rows of dots that fit.
+  claim if succeeds {
+    lenses_fit(result.lenses, stripes.pitch, size.width, dpi)
+      and not lenses_fit(result.lenses + 1, stripes.pitch, size.width, dpi)
+      and dots_fit(result.height, size.height, dpi)
+      and not dots_fit(result.height + 1, size.height, dpi)
+  }
+
+  claim if succeeds {
+    result.stripes == stripes and result.dpi == dpi and result.grid == grid
+  }
+
   lenses = whole_lenses_in(size.width, stripes.pitch, dpi)
   height = whole_dots_in(size.height, dpi)
   if lenses < grid.columns { fail TooSmall.narrow(lenses) }
@@ -99,8 +125,14 @@ pub fn Wall.panel(self, column: Size, row: Size) -> Panel {
   claim is_nearest(result.across.start, @first_lens(column) * pitch.dots, pitch.lenses)
   claim is_nearest(result.across.end, @first_lens(column + 1) * pitch.dots, pitch.lenses)
 
-  // No panel is empty.
-  claim result.across.start < result.across.end and result.up.start < result.up.end
+  // No panel is empty, or goes beyond the picture.
+  claim 0 <= result.across.start < result.across.end <= @width()
+  claim 0 <= result.up.start < result.up.end <= @height
+
+  // It's less than one lens, and one row of dots, from an equal share of the wall.
+  claim result.lenses == @first_lens(column + 1) - @first_lens(column)
+  claim (result.lenses - 1) * @grid.columns < @lenses < (result.lenses + 1) * @grid.columns
+  claim (result.up.size() - 1) * @grid.rows < @height < (result.up.size() + 1) * @grid.rows
 
   (first, next) = (@first_lens(column), @first_lens(column + 1))
   Panel {
@@ -142,4 +174,14 @@ pub fn Wall.mounting_order(self) -> List<Panel> {
 
   columns = @grid.columns
   List.filled_by(columns * @grid.rows, step => @panel(step % columns, step / columns))
+}
+
+// No panel is left out, and none has to be slid in below or to the left of one that's mounted.
+pub proof fn every_panel_is_mounted_once(wall: Wall, column: Size, row: Size) {
+  require column < wall.grid.columns, row < wall.grid.rows
+
+  spec order = wall.mounting_order()
+  spec step = row * wall.grid.columns + column
+  claim step < order.size and order[step] == wall.panel(column, row)
+  claim every earlier in 0..step { order[earlier].column < column or order[earlier].row < row }
 }
