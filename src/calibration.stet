@@ -1,7 +1,8 @@
 // The page of strips that's used to measure a lens sheet against a printer.
 
+import ./font
 import ./page { Area, Mark, Page }
-import ./stripes { Stripes }
+import ./stripes { Position, Stripes }
 import ./tiff { Image }
 import ./units { Dpi, Lpi, LpiStep, Millimeters }
 
@@ -38,22 +39,81 @@ pub fn spacings_around(middle: Lpi, step: LpiStep, count: StripCount) -> List<Lp
   })
 }
 
+// Whether a dot's center is under the middle half of a lens. It's (dot + 1/2) * lpi / dpi lenses
+// along.
+spec fn is_under_middle_half(dot: Int, lpi: Lpi, dpi: Dpi) -> Bool {
+  lens = 2 * dpi * 1_000_000
+  lens <= 4 * ((2 * dot + 1) * lpi.units % lens) < 3 * lens
+}
+
+spec fn has_spacing(strip: Mark, lpi: Lpi, dpi: Dpi) -> Bool {
+  every dot in 0..strip.area.width { strip.inks(dot) == is_under_middle_half(dot, lpi, dpi) }
+}
+
+fn strip_of(area: Area, lpi: Lpi, dpi: Dpi) -> Mark {
+  // It's refused exactly when a lens has less than two dots.
+  claim fails == (dpi * 1_000_000 < 2 * lpi.units)
+  claim if succeeds { result.area == area and has_spacing(result, lpi, dpi) }
+
+  // With two views, a center line covers half of its lens.
+  stripes = Stripes(units.pitch_of_lpi(lpi, dpi), 2)
+  prove every dot in 0..area.width {
+    if dot <= 1 << 54 {
+      stripes.is_on_center_line(dot) == is_under_middle_half(dot, lpi, dpi)
+    }
+  } by {
+    center_line_is_middle_half(stripes, dot, lpi, dpi)
+  }
+
+  Mark.lines(area, x => stripes.is_on_center_line(x - area.left))
+}
+
+proof fn center_line_is_middle_half(stripes: Stripes, dot: Position, lpi: Lpi, dpi: Dpi) {
+  require stripes.views == 2, stripes.pitch == units.pitch_of_lpi(lpi, dpi)
+
+  claim stripes.is_on_center_line(dot) == is_under_middle_half(dot, lpi, dpi)
+
+  (center, lens) = ((2 * dot + 1) * lpi.units, 2 * dpi * 1_000_000)
+  prove stripes.lens_at(dot) * lens <= center < (stripes.lens_at(dot) + 1) * lens
+  prove center / lens == stripes.lens_at(dot)
+  prove center % lens == center - stripes.lens_at(dot) * lens
+}
+
+fn label_text(lpi: Lpi) -> Text { lpi.text().without_trailing_zeros() }
+
+fn label_beside(strip: Area, lpi: Lpi, dpi: Dpi) -> List<Mark> {
+  cell = page.cell_size(dpi)
+  page.label(label_text(lpi), gap * cell, strip.top + label_drop * cell, cell)
+}
+
+// A strip is followed by the rows of its label.
+const marks_per_strip = 1 + font.height
+
 pub fn strips_page(spacings: [Lpi], length: Millimeters, dpi: Dpi) -> Page {
+  // Each strip has its exact spacing, and that spacing's label is beside it.
+  claim if succeeds { result.marks.size == spacings.size * marks_per_strip }
+  claim if succeeds {
+    every index, lpi in spacings {
+      at = index * marks_per_strip
+      has_spacing(result.marks[at], lpi, dpi)
+        and result.marks[at + 1..at + marks_per_strip]
+          == label_beside(result.marks[at].area, lpi, dpi)
+    }
+  }
+
   width = units.whole_dots_in(length, dpi)
   if width == 0 { fail BadStrips.too_short }
 
   cell = page.cell_size(dpi)
-  labels = spacings.map(lpi => lpi.text().without_trailing_zeros())
-  widest = labels.map(text => page.label_width(text, cell)).max() else panic("there's a strip")
+  widest =
+    spacings.map(lpi => page.label_width(label_text(lpi), cell)).max() else panic("there's a strip")
   left = widest + 2 * gap * cell
 
   var marks = List<Mark>(), top = gap * cell
-  for index, lpi in spacings {
-    // With two views, a center line covers half of its lens.
-    stripes = Stripes(units.pitch_of_lpi(lpi, dpi), 2)
+  for lpi in spacings {
     strip = Area { left, top, width, height: strip_height * cell }
-    marks.push(Mark.lines(strip, x => stripes.is_on_center_line(x - left)))
-    marks.append(page.label(labels[index], gap * cell, top + label_drop * cell, cell))
+    marks.push(strip_of(strip, lpi, dpi))
+    marks.append(label_beside(strip, lpi, dpi))
     top += (strip_height + gap) * cell
   }
 

@@ -28,3 +28,29 @@ test "strips that can't be printed are refused" {
   expect strips_page([25, 25.000001], 100, 50) fails TooManyViews { .. }
   expect strips_page([10], 0.5, 50) fails BadStrips.too_short
 }
+
+type Millionths = Int where 10_000 <= it <= 10_000_000_000
+
+test "a label reads back as exactly its spacing" (millionths: Millionths) {
+  lpi = Lpi.of(units.Exact.units(millionths)) else never
+  expect units.Exact.read(label_text(lpi)) == lpi
+}
+
+test label_text {
+  40        => "40"
+  100       => "100"
+  0.01      => "0.01"
+  40.123456 => "40.123456"
+}
+
+test "no strip or label covers another, or leaves the page" (dpi: Dpi) {
+  sheet = strips_page([0.1, 0.123456, 0.5], 30, dpi)
+  areas = sheet.marks.map(mark => mark.area)
+  for index, area in areas {
+    expect 0 <= area.left and area.right() <= sheet.image.width
+    expect 0 <= area.top and area.bottom() <= sheet.image.height
+    expect areas[..index].all(
+      earlier => earlier.bottom() <= area.top or area.right() <= earlier.left
+    )
+  }
+}

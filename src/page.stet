@@ -27,10 +27,15 @@ pub fn Area.grown(self, dots: Size) -> Area {
 }
 
 // Every row of a mark is the same, so it only holds which columns are inked, from its left edge.
-pub type Mark { area: Area, inked: BitSet }
+pub type Mark { pub readonly area: Area, inked: BitSet }
+
+pub spec fn Mark.inks(self, offset: Size) -> Bool { @inked.has(offset) }
 
 // Upright lines, in those of the page's columns for which `is_inked` is true.
 pub fn Mark.lines(area: Area, is_inked: fn(Int) -> Bool) -> Mark {
+  claim result.area == area
+  claim every x in 0..area.width { result.inks(x) == is_inked(area.left + x) }
+
   var inked = BitSet()
   for x in 0..area.width {
     if is_inked(area.left + x) { inked.add(x) }
@@ -46,6 +51,14 @@ const cells_per_character = font.width + 1
 pub fn label_width(text: Str, cell: Int) -> Size { text.size * cells_per_character * cell }
 
 pub fn label(text: Str, left: Int, top: Int, cell: Int) -> List<Mark> {
+  claim result.size == font.height
+  claim every row, mark in result {
+    mark.area.left == left
+      and mark.area.width == label_width(text, cell)
+      and mark.area.top == top + row * cell
+      and mark.area.height == cell
+  }
+
   List.filled_by(font.height, row => {
     area = Area { left, top: top + row * cell, width: label_width(text, cell), height: cell }
     Mark.lines(area, x => {

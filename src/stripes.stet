@@ -58,7 +58,12 @@ fn Stripes.stripe_at(self, dot: Position) -> Position {
   (2 * dot + 1).mul_div(@views * @pitch.lenses, 2 * @pitch.dots, :floor) else never
 }
 
-pub fn Stripes.lens_at(self, dot: Position) -> Position { @stripe_at(dot) / @views }
+pub fn Stripes.lens_at(self, dot: Position) -> Position {
+  // The dot's center lies between the exact edges of the lens.
+  claim 2 * result * @pitch.dots <= (2 * dot + 1) * @pitch.lenses < 2 * (result + 1) * @pitch.dots
+
+  @stripe_at(dot) / @views
+}
 
 // View 0 is the one that's seen from the left. A lens reverses what's under it, so that view has
 // the rightmost stripe.
@@ -70,8 +75,36 @@ pub fn Stripes.view_at(self, dot: Position) -> Position {
 
 // Whether a dot is on the line that runs down the middle of its lens, and is as wide as one stripe.
 pub fn Stripes.is_on_center_line(self, dot: Position) -> Bool {
+  claim result == @is_centered(dot, @lens_at(dot))
+
   half_stripes = (2 * dot + 1).mul_div(@views * @pitch.lenses, @pitch.dots, :floor) else never
+  prove half_stripes / 2 == @stripe_at(dot)
+  prove half_stripes / (2 * @views) == @lens_at(dot)
+  prove half_stripes % (2 * @views) == half_stripes - 2 * @views * @lens_at(dot)
   @views - 1 <= half_stripes % (2 * @views) <= @views
+}
+
+// Whether a dot's center is within half a stripe of a lens's exact center. Of two dots that are
+// just that far, it's the left one.
+pub spec fn Stripes.is_centered(self, dot: Int, lens: Int) -> Bool {
+  distance = (2 * dot + 1) * @pitch.lenses - (2 * lens + 1) * @pitch.dots
+  -@pitch.dots <= distance * @views < @pitch.dots
+}
+
+// However narrow the stripes are, no lens is left without its line.
+pub proof fn every_lens_has_a_center_line(stripes: Stripes, lens: Lens) {
+  claim any dot: Position {
+    stripes.lens_at(dot) == lens and stripes.is_on_center_line(dot)
+  }
+
+  denominator = stripes.views * stripes.pitch.lenses
+  edge = ((2 * lens + 1) * stripes.views - 1) * stripes.pitch.dots
+  start = (edge + denominator - 1) / (2 * denominator)
+  prove 0 <= edge <= (2 * lens + 1) * denominator * (1 << 20)
+  prove is_nearest(start, edge, 2 * denominator)
+  prove 0 <= start <= 1 << 54
+  prove stripes.is_centered(start, lens)
+  prove stripes.lens_at(start) == lens and stripes.is_on_center_line(start)
 }
 
 // Every stripe is printed from the dot that's nearest to its exact edge.
