@@ -17,6 +17,17 @@ pub data Area { left: Int, top: Int, width: Size, height: Size }
 pub fn Area.right(self) -> Int { @left + @width }
 pub fn Area.bottom(self) -> Int { @top + @height }
 
+spec fn Area.has(self, x: Int, y: Int) -> Bool {
+  @left <= x < @left + @width and @top <= y < @top + @height
+}
+
+pub spec fn Area.overlaps(self, other: Area) -> Bool {
+  @left < other.left + other.width
+    and other.left < @left + @width
+    and @top < other.top + other.height
+    and other.top < @top + @height
+}
+
 pub fn Area.grown(self, dots: Size) -> Area {
   Area {
     left: @left - dots,
@@ -71,7 +82,21 @@ pub fn label(text: Str, left: Int, top: Int, cell: Int) -> List<Mark> {
 
 pub data Page { image: Image, marks: List<Mark> }
 
+pub spec fn Page.contains(self, area: Area) -> Bool {
+  0 <= area.left <= @image.width - area.width and 0 <= area.top <= @image.height - area.height
+}
+
+// Whether a mark begins or ends just above row `y`.
+pub spec fn Page.has_edge_at(self, y: Int) -> Bool {
+  any mark in @marks { y == mark.area.top or y == mark.area.top + mark.area.height }
+}
+
 fn Page.paint_row(self, y: Int, edit row: [u8]) {
+  // Outside the marks, nothing is left of what the row held.
+  claim every at, byte in row {
+    byte == white or any mark in @marks { mark.area.has(at / bytes_per_dot, y) }
+  }
+
   row.fill(white)
   for mark in @marks {
     if not (mark.area.top <= y < mark.area.bottom()) { continue }

@@ -24,6 +24,24 @@ pub fn picture_area(panel: Panel, dpi: Dpi) -> Area {
 
 // `step` is the panel's place in the mounting order, counted from 0.
 pub fn lay_out(wall: Wall, panel: Panel, step: Int) -> Page {
+  // Everything is on the page, and no mark is on the picture.
+  spec clear = picture_area(panel, wall.dpi)
+  claim result.contains(clear) and result.image.dpi == wall.dpi
+  claim every mark in result.marks { result.contains(mark.area) and not mark.area.overlaps(clear) }
+
+  // The marks are the same all the way down beside the picture, and change just below it.
+  claim every y in clear.top + 1..clear.bottom() { not result.has_edge_at(y) }
+  claim result.has_edge_at(clear.bottom())
+
+  // The first four marks are the frame, whose lines are in step with the lenses of the whole wall.
+  claim result.marks.size >= 4
+  claim every side in result.marks[..4] {
+    every x in 0..side.area.width {
+      dot = panel.across.start + side.area.left + x - clear.left
+      if 0 <= dot <= 1 << 54 { side.inks(x) == wall.stripes.is_on_center_line(dot) }
+    }
+  }
+
   cell = page.cell_size(wall.dpi)
   picture = picture_area(panel, wall.dpi)
 
@@ -55,7 +73,20 @@ pub fn lay_out(wall: Wall, panel: Panel, step: Int) -> Page {
   Page { image, marks }
 }
 
+// Whether an area is off the picture but within its margin, and doesn't begin or end beside it.
+spec fn is_in_margin(area: Area, picture: Area, cell: Int) -> Bool {
+  (left, top, room) = (area.left - picture.left, area.top - picture.top, margin_cells * cell)
+  not area.overlaps(picture)
+    and -room <= left <= picture.width + room - area.width
+    and -room <= top <= picture.height + room - area.height
+    and not (0 < top < picture.height)
+    and not (0 < top + area.height < picture.height)
+}
+
 fn frame_areas(picture: Area, cell: Int) -> [Area; 4] {
+  require cell >= 1
+  claim every area in result { is_in_margin(area, picture, cell) }
+
   (inner, outer) = (picture.grown(frame_start * cell), picture.grown(frame_end * cell))
   thickness = inner.left - outer.left
   [
@@ -68,6 +99,16 @@ fn frame_areas(picture: Area, cell: Int) -> [Area; 4] {
 
 // Each crop mark lies just outside the line of a cut, so that its inner edge is that line.
 fn crop_mark_areas(picture: Area, cell: Int) -> List<Area> {
+  require cell >= 1
+  claim every area in result { is_in_margin(area, picture, cell) }
+  claim any area in result { area.top == picture.bottom() }
+  claim every area in result {
+    area.left + area.width == picture.left
+      or area.left == picture.right()
+      or area.top + area.height == picture.top
+      or area.top == picture.bottom()
+  }
+
   (inner, outer) = (picture.grown(crop_mark_start * cell), picture.grown(margin_cells * cell))
   (length, thickness) = (inner.left - outer.left, cell.ceil_div(3))
 

@@ -24,6 +24,24 @@ test "no mark touches the picture, however narrow it is" {
   }
 }
 
+test "at a printer's resolution, a clear band runs between the picture and its frame" {
+  (wall, column) = (small_wall(each(300, 600, 601, 720, 1440), each(1, 100)), each(0, 1))
+  panel = wall.panel(column, 0)
+  clear = picture_area(panel, wall.dpi).grown(page.cell_size(wall.dpi))
+  blank = List.filled(clear.width * 3, u8(255))
+  var blank_rows = 0
+  lay_out(wall, panel, column).write(
+    _ => {},
+    (y, edit row) => {
+      if clear.top <= y < clear.bottom() and row[clear.left * 3..clear.right() * 3] == blank {
+        blank_rows += 1
+      }
+    },
+  )
+
+  expect blank_rows == clear.height
+}
+
 test "the frame's lines continue the middle view's stripes, on all four sides" {
   // This panel starts half a dot before its first lens does.
   wall = small_wall(50, 100)
