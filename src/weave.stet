@@ -1,7 +1,7 @@
 // Fills a job's folder with a print for each panel, and the page that says how to mount them.
 
 import file_trees { TreeWriter }
-import ./blocks { block_bytes }
+import ./blocks { Blocks, block_bytes }
 import ./draft { Draft }
 import ./panel_page
 import ./picture { Picture }
@@ -35,14 +35,20 @@ fn write_print<E>(wall: Wall, panel: Panel, step: Int, views: [Picture], write: 
   area = panel_page.picture_area(panel, wall.dpi)
   rows_above = wall.height - panel.up.end
   var weaver = Weaver(wall, panel.across, views.map(view => view.header.dimensions))
-  blocks.regroup(block_bytes, write, add => page.write(add, (y, edit page_row) => {
-    // The crop marks end at the picture's top and begin at its bottom, and no mark does either in
-    // between. So a row keeps what the weaver painted for exactly as long as it should.
-    if y < area.top or y >= area.bottom() { return }
-    weaver.paint_row(
-      rows_above + y - area.top,
-      edit page_row[area.left * bytes_per_dot..area.right() * bytes_per_dot],
-      (view, row, column, edit pixels) => views[view].read(row, column, edit pixels),
-    )
-  }))
+  var output = Blocks(block_bytes)
+  page.write(
+    bytes => output.add(bytes, write),
+    (y, edit page_row) => {
+      // The crop marks end at the picture's top and begin at its bottom, and no mark does either in
+      // between. So a row keeps what the weaver painted for exactly as long as it should.
+      if y < area.top or y >= area.bottom() { return }
+      weaver.paint_row(
+        rows_above + y - area.top,
+        edit page_row[area.left * bytes_per_dot..area.right() * bytes_per_dot],
+        (view, row, column, edit pixels) => views[view].read(row, column, edit pixels),
+      )
+    },
+  )
+
+  output.finish(write)
 }
