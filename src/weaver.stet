@@ -42,16 +42,11 @@ pub fn Weaver.new(wall: Wall, across: Span, views: [Dimensions]) -> Weaver {
     start = end
   }
 
-  var pixel_source = 0
   pattern = Pattern(across.size() * bytes_per_pixel, at => {
     (dot, color) = (across.start + at / bytes_per_pixel, at % bytes_per_pixel)
-    if color == 0 {
-      view = wall.stripes.view_at(dot)
-      columns = column_at(wall, dot, views[view]) - pieces[view].first_column
-      pixel_source = pieces[view].place.start + columns * bytes_per_pixel
-    }
-
-    pixel_source + color
+    view = wall.stripes.view_at(dot)
+    columns = column_at(wall, dot, views[view]) - pieces[view].first_column
+    pieces[view].place.start + columns * bytes_per_pixel + color
   })
 
   source = List.filled(pattern.source_size, u8(0))
