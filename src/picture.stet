@@ -35,8 +35,17 @@ fn find_header(file: io.File) -> Header {
   }
 }
 
+pub spec fn Picture.holds(self, contents: [u8]) -> Bool { io.holds(@file.name, contents) }
+
 // Fills `pixels` from one row, starting at `column`.
 pub fn Picture.read(self, row: Int, column: Int, edit pixels: [u8]) {
+  claim never uses files except [files.read]
+  claim every contents: List<u8> {
+    if succeeds and @holds(contents) {
+      every index, byte in pixels { contents.get(@header.offset_of(row, column) + index) == byte }
+    }
+  }
+
   at = @header.pixels_offset + (row * @header.dimensions.width + column) * bytes_per_pixel
   if @file.read_at(at, edit pixels) < pixels.size {
     fail BadPicture { name: @file.name, problem: :cut_short }

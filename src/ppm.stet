@@ -9,6 +9,11 @@ pub type Side = Size where it >= 1
 pub data Dimensions { width: Side, height: Side }
 pub data Header { dimensions: Dimensions, pixels_offset: Size }
 
+// Where a pixel is in the file.
+pub spec fn Header.offset_of(self, row: Int, column: Int) -> Int {
+  @pixels_offset + (row * @dimensions.width + column) * 3
+}
+
 pub table Problem | message: Str {
   not_ppm         | "it isn't a binary PPM (P6) picture"
   bad_header      | "its header is damaged"

@@ -34,7 +34,7 @@ fn write_print<E>(wall: Wall, panel: Panel, step: Int, views: [Picture], write: 
   page = panel_page.lay_out(wall, panel, step)
   area = panel_page.picture_area(panel, wall.dpi)
   rows_above = wall.height - panel.up.end
-  var weaver = Weaver(wall, panel.across, views.map(view => view.header.dimensions))
+  var weaver = Weaver(wall, panel.across, views)
   var output = Blocks(block_bytes)
   page.write(
     bytes => output.add(bytes, write),
@@ -45,7 +45,7 @@ fn write_print<E>(wall: Wall, panel: Panel, step: Int, views: [Picture], write: 
       weaver.paint_row(
         rows_above + y - area.top,
         edit page_row[area.left * bytes_per_dot..area.right() * bytes_per_dot],
-        (view, row, column, edit pixels) => views[view].read(row, column, edit pixels),
+        views,
       )
     },
   )

@@ -1,8 +1,12 @@
+import io
 import sim
+import system { FakeDisk }
 import ./model { Model, View, noise }
 import ./stripes { Pitch, Stripes }
 import ./units { Exact }
 import ./wall { Grid, WallSize }
+
+with Fs, Disk, FileInfo, FileControl = FakeDisk.new()
 
 // At 254 dpi, a dot is a tenth of a millimeter.
 fn wall_of(stripes: Stripes, dots_across: Int, dots_up: Int, columns: Int) -> Wall {
@@ -17,20 +21,17 @@ fn wall_of(stripes: Stripes, dots_across: Int, dots_up: Int, columns: Int) -> Wa
 
 // Weaves each panel by itself, and puts their rows side by side.
 fn rejoined_rows(wall: Wall, views: [View]) -> List<List<u8>> {
+  pictures = List.filled_by(views.size, index => {
+    io.save("./{index}.ppm", views[index].file())
+    Picture.open("./{index}.ppm")
+  })
+
   var rows = List.filled(wall.height, List<u8>())
   for panel in wall.mounting_order() {
-    var weaver = Weaver(wall, panel.across, views.map(view => Dimensions {
-      width: view.width,
-      height: view.height,
-    }))
-
+    var weaver = Weaver(wall, panel.across, pictures)
     var dots = List.filled(panel.across.size() * 3, u8(0))
     for y, edit joined in rows {
-      weaver.paint_row(y, edit dots, (view, row, column, edit pixels) => {
-        at = (row * views[view].width + column) * 3
-        pixels.copy_from(views[view].pixels[at..at + pixels.size])
-      })
-
+      weaver.paint_row(y, edit dots, pictures)
       joined.extend(dots)
     }
   }
