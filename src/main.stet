@@ -32,7 +32,7 @@ fn calibrate(request: Calibrate) {
   spacings = calibration.spacings_around(request.lpi, request.step, request.strips)
   page = calibration.strips_page(spacings, request.length, request.dpi)
   save_folder(request.out, (edit folder) => {
-    folder.add_file("strips.tif", add => page.write(add, (_, _) => {}))
+    folder.add_file("strips.tif", add => page.write(add))
     folder.add_file("instructions.txt", add => add(calibration.instructions))
   })
 }

@@ -17,7 +17,7 @@ pub data Area { left: Int, top: Int, width: Size, height: Size }
 pub fn Area.right(self) -> Int { @left + @width }
 pub fn Area.bottom(self) -> Int { @top + @height }
 
-spec fn Area.has(self, x: Int, y: Int) -> Bool {
+pub spec fn Area.has(self, x: Int, y: Int) -> Bool {
   @left <= x < @left + @width and @top <= y < @top + @height
 }
 
@@ -91,11 +91,15 @@ pub spec fn Page.has_edge_at(self, y: Int) -> Bool {
   any mark in @marks { y == mark.area.top or y == mark.area.top + mark.area.height }
 }
 
-fn Page.paint_row(self, y: Int, edit row: [u8]) {
+pub spec fn Page.is_marked(self, x: Int, y: Int) -> Bool {
+  any mark in @marks { mark.area.has(x, y) }
+}
+
+pub fn Page.blank_row(self) -> List<u8> { List.filled(@image.row_bytes(), white) }
+
+pub fn Page.paint_row(self, y: Int, edit row: [u8]) {
   // Outside the marks, nothing is left of what the row held.
-  claim every at, byte in row {
-    byte == white or any mark in @marks { mark.area.has(at / bytes_per_dot, y) }
-  }
+  claim every at, byte in row { byte == white or @is_marked(at / bytes_per_dot, y) }
 
   row.fill(white)
   for mark in @marks {
@@ -108,15 +112,20 @@ fn Page.paint_row(self, y: Int, edit row: [u8]) {
   }
 }
 
-// Passes the page to `add` as a TIFF file. `finish_row` may paint over each row before it goes.
-// What it paints stays for the following rows, until a mark begins or ends.
-pub fn Page.write<E>(self, add: fn([u8]) fails E, finish_row: fn(Int, edit [u8]) fails E) {
+// Only these rows can differ from the one above, so only they need painting.
+pub fn Page.edges(self) -> Set<Int> {
+  claim every y: Int { result.has(y) == @has_edge_at(y) }
+
+  Set.of(@marks.flat_map(mark => [mark.area.top, mark.area.bottom()]))
+}
+
+// Passes the page to `add` as a TIFF file.
+pub fn Page.write<E>(self, add: fn([u8]) fails E) {
   add(@image.header())
-  edges = Set.of(@marks.flat_map(mark => [mark.area.top, mark.area.bottom()]))
-  var row = List.filled(@image.row_bytes(), white)
+  edges = @edges()
+  var row = @blank_row()
   for y in 0..@image.height {
     if edges.has(y) { @paint_row(y, edit row) }
-    finish_row(y, edit row)
     add(row)
   }
 }

@@ -4,10 +4,7 @@ type Few = Int where 0 <= it <= 5
 
 fn sketch(width: Int, height: Int, marks: [Mark]) -> List<Text> {
   var file = List<u8>()
-  Page { image: Image { width, height, dpi: 50 }, marks }.write(
-    bytes => file.extend(bytes),
-    (_, _) => {},
-  )
+  Page { image: Image { width, height, dpi: 50 }, marks }.write(bytes => file.extend(bytes))
   Print(file).sketch()
 }
 

@@ -11,7 +11,7 @@ fn small_wall(dpi: Dpi, width: Millimeters) -> Wall {
 
 fn sketch(wall: Wall, column: Int) -> List<Text> {
   var file = List<u8>()
-  lay_out(wall, wall.panel(column, 0), column).write(bytes => file.extend(bytes), (_, _) => {})
+  lay_out(wall, wall.panel(column, 0), column).write(bytes => file.extend(bytes))
   Print(file).sketch()
 }
 
@@ -29,17 +29,10 @@ test "at a printer's resolution, a clear band runs between the picture and its f
   panel = wall.panel(column, 0)
   clear = picture_area(panel, wall.dpi).grown(page.cell_size(wall.dpi))
   blank = List.filled(clear.width * 3, u8(255))
-  var blank_rows = 0
-  lay_out(wall, panel, column).write(
-    _ => {},
-    (y, edit row) => {
-      if clear.top <= y < clear.bottom() and row[clear.left * 3..clear.right() * 3] == blank {
-        blank_rows += 1
-      }
-    },
-  )
-
-  expect blank_rows == clear.height
+  var file = List<u8>()
+  lay_out(wall, panel, column).write(bytes => file.extend(bytes))
+  print = Print(file)
+  for y in clear.top..clear.bottom() { expect print.dots(y, clear.left, clear.right()) == blank }
 }
 
 test "the frame's lines continue the middle view's stripes, on all four sides" {

@@ -69,6 +69,7 @@ pub fn Stripes.lens_at(self, dot: Position) -> Position {
 // the rightmost stripe.
 pub fn Stripes.view_at(self, dot: Position) -> Position {
   claim result < @views
+  claim @stripe_at(dot) == (@lens_at(dot) + 1) * @views - 1 - result
 
   @views - 1 - @stripe_at(dot) % @views
 }

@@ -3,10 +3,12 @@
 import file_trees { TreeWriter }
 import ./blocks { Blocks, block_bytes }
 import ./draft { Draft }
+import ./page { Area, Page }
 import ./panel_page
 import ./picture { Picture }
 import ./plan
 import ./tiff { bytes_per_dot }
+import ./unsplit { Files, are_held, is_row_from }
 import ./wall { Panel, Wall }
 import ./weaver { Weaver }
 
@@ -30,25 +32,109 @@ pub fn add_job(edit folder: TreeWriter, out: Path, wall: Wall, views: [Picture])
 
 fn print_name(panel: Panel) -> Text { "{plan.panel_name(panel)}.tif" }
 
-fn write_print<E>(wall: Wall, panel: Panel, step: Int, views: [Picture], write: fn([u8]) fails E) {
+// What was passed to `write`, and the same bytes cut into the page's rows.
+spec data Printed { file: List<u8>, rows: List<List<u8>> }
+
+fn write_print<E>(
+  wall: Wall,
+  panel: Panel,
+  step: Int,
+  views: [Picture],
+  write: fn([u8]) fails E,
+) -> ignorable ProofOnly<Printed> {
+  spec sheet = panel_page.lay_out(wall, panel, step)
+  spec trim = panel_page.picture_area(panel, wall.dpi)
+
+  // The file is a header and every row of the page.
+  claim if succeeds {
+    result.file == sheet.image.header() + result.rows.flat_map(row => row)
+      and result.rows.size == sheet.image.height
+      and every row in result.rows { row.size == sheet.image.width * 3 }
+  }
+
+  // Once it's trimmed, it's the panel's part of the unsplit picture, dot for dot.
+  claim sheet.contains(trim)
+    and trim.width == panel.across.size()
+    and trim.height == panel.up.size()
+  claim every files: Files {
+    if succeeds and are_held(views, files) {
+      shows_panel(result.rows, trim, wall, panel, views, files)
+    }
+  } except [write]
+
+  // None of the picture gets into the margin.
+  claim if succeeds {
+    every y, row in result.rows { has_clean_margin(row, y, sheet, trim) }
+  }
+
   page = panel_page.lay_out(wall, panel, step)
   area = panel_page.picture_area(panel, wall.dpi)
+  edges = page.edges()
   rows_above = wall.height - panel.up.end
   var weaver = Weaver(wall, panel.across, views)
-  var output = Blocks(block_bytes)
-  page.write(
-    bytes => output.add(bytes, write),
-    (y, edit page_row) => {
-      // The crop marks end at the picture's top and begin at its bottom, and no mark does either in
-      // between. So a row keeps what the weaver painted for exactly as long as it should.
-      if y < area.top or y >= area.bottom() { return }
-      weaver.paint_row(
-        rows_above + y - area.top,
-        edit page_row[area.left * bytes_per_dot..area.right() * bytes_per_dot],
-        views,
-      )
-    },
-  )
+  var output = Blocks(block_bytes), row = page.blank_row()
+  spec var rows = List<List<u8>>()
 
-  output.finish(write)
+  output.add(page.image.header(), write)
+  for y in 0..page.image.height {
+    invariant rows.size == y and output.added() == page.image.header() + rows.flat_map(done => done)
+    invariant row.size == page.image.width * 3 and every done in rows { done.size == row.size }
+    invariant every above, done in rows { has_clean_margin(done, above, page, area) }
+    invariant if y == 0 { row.all(byte => byte == 255) }
+    invariant has_clean_margin(row, y - 1, page, area)
+    invariant weaver.wall == wall and weaver.across == panel.across
+    invariant if y <= area.top { weaver.is_new(views) }
+
+    // No mark begins or ends beside the picture, so there the row is as the weaver left it.
+    invariant every files: Files {
+      if are_held(views, files) and area.top < y < area.top + area.height {
+        weaver.is_ready(trimmed(row, area), views, files)
+      }
+    }
+
+    invariant every files: Files {
+      if are_held(views, files) { shows_panel(rows, area, wall, panel, views, files) }
+    }
+
+    if edges.has(y) { page.paint_row(y, edit row) }
+    if area.top <= y < area.bottom() {
+      edit dots = row[area.left * bytes_per_dot..area.right() * bytes_per_dot]
+      weaver.paint_row(rows_above + y - area.top, edit dots, views)
+    }
+
+    output.add(row, write)
+    spec rows = rows + [row]
+  }
+
+  file = output.finish(write)
+  proof_only(Printed { file, rows })
+}
+
+// Whether a page's first `rows` have the panel's part of the unsplit picture, as far as they go.
+spec fn shows_panel(
+  rows: [List<u8>],
+  picture: Area,
+  wall: Wall,
+  panel: Panel,
+  views: [Picture],
+  files: Files,
+) -> Bool {
+  every y, row in rows {
+    wall_row = wall.height - panel.up.end + y - picture.top
+    if picture.top <= y < picture.top + picture.height {
+      is_row_from(trimmed(row, picture), wall, views, files, panel.across.start, wall_row)
+    }
+  }
+}
+
+spec fn trimmed(row: [u8], picture: Area) -> [u8] {
+  (start, end) = (picture.left * 3, (picture.left + picture.width) * 3)
+  if 0 <= start and end <= row.size { row[start..end] } else { [] }
+}
+
+// Whether a row is white wherever it has neither the picture nor a mark.
+spec fn has_clean_margin(row: [u8], y: Int, page: Page, picture: Area) -> Bool {
+  every at, byte in row {
+    byte == 255 or picture.has(at / 3, y) or page.is_marked(at / 3, y)
+  }
 }
