@@ -7,8 +7,8 @@ fn number_at(file: [u8], at: Int, bytes: Int) -> Int {
   number
 }
 
-// Returns the numbers in the field that has this tag.
-pub fn field(file: [u8], tag: Int) -> List<Int> {
+// Returns the size of an offset, and where each entry of the file's only directory is.
+fn directory_of(file: [u8]) -> (Int, List<Int>) {
   expect file.starts_with("II")
   (word, count_bytes) = match number_at(file, 2, 2) {
     42 => (4, 2)
@@ -16,9 +16,19 @@ pub fn field(file: [u8], tag: Int) -> List<Int> {
     else => panic("unknown version")
   }
 
+  expect word == 4 or number_at(file, 4, 4) == word
   directory = number_at(file, word, word)
-  for index in 0..number_at(file, directory, count_bytes) {
-    entry = directory + count_bytes + index * (4 + 2 * word)
+  (first, count) = (directory + count_bytes, number_at(file, directory, count_bytes))
+  entries = List.filled_by(count, index => first + index * (4 + 2 * word))
+  expect entries.map(entry => number_at(file, entry, 2)).is_sorted()
+  expect number_at(file, first + count * (4 + 2 * word), word) == 0
+  (word, entries)
+}
+
+// Returns the numbers in the field that has this tag.
+pub fn field(file: [u8], tag: Int) -> List<Int> {
+  (word, entries) = directory_of(file)
+  for entry in entries {
     if number_at(file, entry, 2) != tag { continue }
     values = number_at(file, entry + 4, word)
     (bytes, count) = match number_at(file, entry + 2, 2) {
@@ -40,6 +50,10 @@ pub fn field(file: [u8], tag: Int) -> List<Int> {
 pub data Print { width: Int, height: Int, dpi: Int, bytes: List<u8> }
 
 pub fn Print.new(file: [u8]) -> Print {
+  // It's uncompressed RGB, with 8 bits for each color.
+  expect field(file, 259) == [1] and field(file, 262) == [2]
+  expect field(file, 277) == [3] and field(file, 258) == [8, 8, 8]
+
   var bytes = List<u8>()
   sizes = field(file, 279)
   for strip, offset in field(file, 273) { bytes.extend(file[offset..offset + sizes[strip]]) }

@@ -11,14 +11,24 @@ test "an image reads back" (width: Side, height: Side, dpi: Dpi) {
 fn check_strips(image: Image) {
   header = image.header()
   (offsets, sizes) = (field(header, 273), field(header, 279))
-  expect offsets.size == image.height.ceil_div(field(header, 278)[0])
+  strip_rows = field(header, 278)[0]
+  expect offsets.size == image.height.ceil_div(strip_rows)
   var end: Int = header.size
   for strip, offset in offsets {
     expect offset == end
+    expect sizes[strip] == min(strip_rows, image.height - strip * strip_rows) * image.width * 3
     end += sizes[strip]
   }
 
   expect end == header.size + image.width * image.height * 3
+}
+
+test "each strip has the rows that the header says, whatever the page's shape" {
+  check_strips(Image {
+    width: each(1, 300, 24_198, 400_000),
+    height: each(1, 1166, 2500),
+    dpi: 600,
+  })
 }
 
 test "a file is a BigTIFF once its rows and header pass 4 GiB" {
