@@ -3,6 +3,7 @@ import server/scenarios {
   CommandResult, check_all_or_nothing, check_concurrent, main_host, read_file, read_file_bytes,
   run_command, write_file,
 }
+import ./font
 import ./model { Model, View, noise }
 import ./prints { Print }
 
@@ -144,6 +145,30 @@ test "however the wall is divided, its trimmed panels are the unsplit picture" w
     }
 
     expect picture == List.filled_by(11, y => unsplit.row(y))
+  })
+}
+
+test "each print is labeled with its own name and step" with scenarios {
+  // With the long name, the panels are written one at a time.
+  out: Text = if each(true, false) { "job" } else { "x".repeat(250) }
+  with_tool(() => {
+    expect run_command("weave a b --dpi 50 --lpi 10 --wall 150x2 --panels 3x2 -o {out}")
+      == CommandResult {}
+    for step, name in ["r1c1", "r1c2", "r1c3", "r2c1", "r2c2", "r2c3"] {
+      label = print_at("{out}/{name}.tif").sketch()[1..8].map(row => copy row[27..93])
+      expect label == lettering("^ {name.upper_ascii()}  {step + 1}/6")
+    }
+  })
+}
+
+fn lettering(text: Str) -> List<Text> {
+  List.filled_by(7, y => {
+    var row = ""
+    for x in 0..6 * text.size {
+      row.push(if x % 6 < 5 and font.is_inked(text[x / 6], x % 6, y) { '#' } else { '.' })
+    }
+
+    row
   })
 }
 

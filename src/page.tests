@@ -27,6 +27,27 @@ test "a label can be read" {
   expect sketch(24, 7, label("^4.2", 0, 0, 1)).join("\n") == expected
 }
 
+test "so can the font's other characters" {
+  expected = """
+    .###....#...####..#####...##..#####..###...###..####...###......#.
+    #...#..##.......#.#......#........#.#...#.#...#.#...#.#...#.....#.
+    #...#...#.......#.####..#........#..#...#.#...#.#...#.#........#..
+    #...#...#....###......#.####....#....###...####.####..#.......#...
+    #...#...#.......#.....#.#...#..#....#...#.....#.#.#...#......#....
+    #...#...#.......#.#...#.#...#..#....#...#....#..#..#..#...#.#.....
+    .###...###..####...###...###...#.....###...##...#...#..###..#.....
+    """
+  expect sketch(66, 7, label("01356789RC/", 0, 0, 1)).join("\n") == expected
+}
+
+test "a label in larger cells is the same label, enlarged" {
+  cell = each(2, 12)
+  small = sketch(12, 7, label("R4", 0, 0, 1))
+  for y, row in sketch(12 * cell, 7 * cell, label("R4", 0, 0, cell)) {
+    expect row.bytes == List.filled_by(12 * cell, x => small[y / cell][x / cell])
+  }
+}
+
 // The plain version asks every mark about every dot.
 test "marks that overlap match the plain version" (corners: List<(Few, Few, Few, Few)>) {
   areas = corners.map(((left, top, width, height)) => Area { left, top, width, height })

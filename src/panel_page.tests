@@ -1,3 +1,4 @@
+import ./font
 import ./prints { Print }
 import ./stripes { Pitch, Stripes }
 import ./units { Millimeters }
@@ -65,4 +66,14 @@ test "the label gives the panel's place and its step" {
   wall = small_wall(50, 100)
   marks = lay_out(wall, wall.panel(1, 0), 1).marks
   expect page.label("^ R1C2  2/2", 27, 1, 1).all(mark => marks.has(mark))
+}
+
+test "the label covers no other mark, whether or not it fits between the crop marks" {
+  wall = small_wall(each(50, 600, 1440), each(5, 40, 68, 72, 76, 200))
+  areas = lay_out(wall, wall.panel(0, 0), 0).marks.map(mark => mark.area)
+  for row in areas.last_items(font.height) {
+    for other in areas[..areas.size - font.height] {
+      expect row.bottom() <= other.top or row.right() <= other.left or other.right() <= row.left
+    }
+  }
 }
