@@ -54,6 +54,15 @@ test "a sync that fails on the way fails the save, though later ones would work"
   expect Disk.failing_syncs == 0 and io.list_names(".").is_empty()
 }
 
+test "a file that fails as it's closed fails the save" {
+  expect save_by_draft("job", draft => draft.add_file("last", add => {
+    add("bytes")
+    Disk.close.answer_next(:failed(:busy))
+  })) fails error.Error { code: "busy", .. }
+
+  expect io.list_names(".").is_empty()
+}
+
 test "whatever fails among several writers, a folder that's there is complete" {
   simulate(() => {
     save_by_draft(

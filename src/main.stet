@@ -6,10 +6,25 @@ import file_trees { TreeWriter }
 import io
 import system
 import ./calibration
+import ./draft { Draft }
 import ./options { Calibrate, Command }
 import ./picture { Picture }
 import ./plan
 import ./weave
+
+// Nothing changes a file except through a save or its Draft.
+claim never uses files except [
+  files.read,
+  file_trees.save_tree_with,
+  TreeWriter.add_file,
+  Draft.find,
+  Draft.add_file,
+]
+
+// No save replaces a folder that has anything in it, or skips its syncs.
+claim before file_trees.save_tree_with(_, options, _) {
+  options.durable and not options.replace_target
+}
 
 const exit_refused: u8 = 1
 

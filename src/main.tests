@@ -216,6 +216,16 @@ test "whatever fails, a job's folder is complete or isn't there" with scenarios 
   with_tool(() => check_all_or_nothing("weave a b {small_job} --panels 2x1 -o job"))
 }
 
+test "a calibration, or a job that's written a panel at a time, is all or nothing" with scenarios {
+  command: Text = if each(true, false) {
+    "calibrate --dpi 50 --lpi 10 --strips 2 --length 10 -o strips"
+  } else {
+    "weave a b {small_job} --panels 2x1 -o {"x".repeat(250)}"
+  }
+
+  with_tool(() => check_all_or_nothing(command))
+}
+
 test "two jobs that race for one folder don't mix their panels" with scenarios {
   with_tool(
     () => check_concurrent(

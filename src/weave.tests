@@ -1,12 +1,13 @@
 import io
 import sim
 import system { FakeDisk }
+import unix { FakeProcess, Process }
 import ./model { Model, noise }
 import ./prints { Print }
 import ./stripes { Pitch, Stripes }
 import ./wall { Grid, WallSize }
 
-with Fs, Disk, FileInfo, FileControl = FakeDisk.new()
+with Fs, Disk, FileInfo, FileControl = FakeDisk.new(), Process = FakeProcess.new()
 
 // This covers cells of one to four dots.
 type LowDpi = Int where 20 <= it <= 160
@@ -47,4 +48,19 @@ test "a print is its marks and the model's picture, and nothing else" (dpi: LowD
   var file = List<u8>()
   write_print(wall, panel, step, pictures, bytes => file.extend(bytes))
   expect Print(file) == plain
+}
+
+test "a view that's cut short in mid-job fails the job, though some panels were finished" {
+  out: Path = if each(true, false) { "job" } else { "./{"x".repeat(250)}" }
+  io.save("view.ppm", "P6 2 1 255 aaabbb")
+  views = [Picture.open("view.ppm"), Picture.open("view.ppm")]
+  io.open_to_write("view.ppm").resize(16)
+  stripes = Stripes(Pitch { dots: 5, lenses: 2 }, 2)
+  wall = Wall(stripes, 50, WallSize { width: 20, height: 5 }, Grid { columns: 2, rows: 1 })
+  expect file_trees.save_tree_with(
+    out,
+    system.TreeOptions { max_total_bytes: 1_000_000 },
+    (edit folder) => add_job(edit folder, out, wall, views),
+  ) fails picture.BadPicture { problem: :cut_short, .. }
+  expect io.list_names(".") == ["view.ppm"]
 }
