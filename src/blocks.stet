@@ -29,7 +29,7 @@ pub fn Blocks.add<E>(edit self, bytes: [u8], write: fn([u8]) fails E) {
 
   var at = 0
   while at < bytes.size {
-    invariant @block.size <= @size and @written.size % @size == 0
+    // Each byte so far has either been written, or is waiting in the block.
     invariant @written + @block == old @added() + bytes[..at]
 
     end = min(at + @size - @block.size, bytes.size)

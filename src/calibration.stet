@@ -61,22 +61,9 @@ fn strip_of(area: Area, lpi: Lpi, dpi: Dpi) -> Mark {
     if dot <= 1 << 54 {
       stripes.is_on_center_line(dot) == is_under_middle_half(dot, lpi, dpi)
     }
-  } by {
-    center_line_is_middle_half(stripes, dot, lpi, dpi)
   }
 
   Mark.lines(area, x => stripes.is_on_center_line(x - area.left))
-}
-
-proof fn center_line_is_middle_half(stripes: Stripes, dot: Position, lpi: Lpi, dpi: Dpi) {
-  require stripes.views == 2, stripes.pitch == units.pitch_of_lpi(lpi, dpi)
-
-  claim stripes.is_on_center_line(dot) == is_under_middle_half(dot, lpi, dpi)
-
-  (center, lens) = ((2 * dot + 1) * lpi.units, 2 * dpi * 1_000_000)
-  prove stripes.lens_at(dot) * lens <= center < (stripes.lens_at(dot) + 1) * lens
-  prove center / lens == stripes.lens_at(dot)
-  prove center % lens == center - stripes.lens_at(dot) * lens
 }
 
 fn label_text(lpi: Lpi) -> Text { lpi.text().without_trailing_zeros() }

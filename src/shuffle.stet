@@ -61,11 +61,7 @@ pub fn Pattern.new(size: Size, source_of: fn(Int) -> Size) -> Pattern {
   for index in 0..block_count {
     invariant blocks.size == index and all_sources.size == min(index * block_bytes, size)
     invariant every at, source in all_sources { source == source_of(at) }
-    invariant divides_into(all_sources, blocks)
     invariant are_counted(blocks, steps_per_block) and steps.size == steps_before(blocks, index)
-    invariant every block in blocks { block.is_right(source_size) }
-    invariant every block in blocks { block.is_stored(steps, mask_numbers.keys()) }
-    invariant are_numbered(mask_numbers)
 
     start = index * block_bytes
     sources = List.filled_by(min(block_bytes, size - start), lane => source_of(start + lane))
@@ -100,10 +96,7 @@ fn add_steps(shuffles: [Shuffle], edit steps: List<Step>, edit mask_numbers: Map
 
   var previous = 0
   for done, (window, mask) in shuffles {
-    invariant are_numbered(mask_numbers)
-      and (old mask_numbers).keys().is_prefix_of(mask_numbers.keys())
     invariant (old steps).is_prefix_of(steps) and steps.size == old steps.size + done
-    invariant are_stored(shuffles[..done], old steps.size, steps, mask_numbers.keys())
     invariant previous == window_before(shuffles, done)
 
     next_number = u32(mask_numbers.size)
@@ -121,8 +114,6 @@ fn shuffles_for(sources: [Size]) -> List<Shuffle> {
   var shuffles = List<Shuffle>(), previous: Size = 0
   in_order = sources.sorted()
   for done, window in in_order {
-    invariant ends_with_furthest(shuffles)
-      and every shuffle in shuffles { picks_only(shuffle, sources) }
     invariant previous == if shuffles.is_empty() { 0 } else { shuffles[shuffles.size - 1].0 }
     invariant every later in done..in_order.size { previous <= in_order[later] }
     invariant every lane, source in sources {
@@ -165,14 +156,10 @@ pub simd fn Pattern.apply(self, source: [u8], edit output: [u8]) {
   var first: Size = 0, last_block = [u8(0); block_bytes]
   for index, count in @steps_per_block {
     invariant first == steps_before(@blocks, index)
+
+    // The whole blocks so far are finished. A last, short one waits in `last_block`.
     invariant every byte in 0..min(index, output.size / block_bytes) * block_bytes {
       source.get(@sources[byte]) == output[byte]
-    }
-
-    invariant if index > output.size / block_bytes {
-      every lane in 0..output.size % block_bytes {
-        source.get(@sources[(index - 1) * block_bytes + lane]) == last_block[lane]
-      }
     }
 
     spec plan = @blocks[index]

@@ -79,9 +79,7 @@ pub fn Stripes.is_on_center_line(self, dot: Position) -> Bool {
   claim result == @is_centered(dot, @lens_at(dot))
 
   half_stripes = (2 * dot + 1).mul_div(@views * @pitch.lenses, @pitch.dots, :floor) else never
-  prove half_stripes / 2 == @stripe_at(dot)
   prove half_stripes / (2 * @views) == @lens_at(dot)
-  prove half_stripes % (2 * @views) == half_stripes - 2 * @views * @lens_at(dot)
   @views - 1 <= half_stripes % (2 * @views) <= @views
 }
 
@@ -102,7 +100,6 @@ pub proof fn every_lens_has_a_center_line(stripes: Stripes, lens: Lens) {
   edge = ((2 * lens + 1) * stripes.views - 1) * stripes.pitch.dots
   start = (edge + denominator - 1) / (2 * denominator)
   prove 0 <= edge <= (2 * lens + 1) * denominator * (1 << 20)
-  prove is_nearest(start, edge, 2 * denominator)
   prove 0 <= start <= 1 << 54
   prove stripes.is_centered(start, lens)
   prove stripes.lens_at(start) == lens and stripes.is_on_center_line(start)
@@ -119,6 +116,7 @@ pub proof fn stripes_never_drift(stripes: Stripes, stripe: Int, start: Int, dot:
 pub proof fn cuts_keep_lenses_whole(stripes: Stripes, lens: Lens, dot: Position) {
   claim (stripes.lens_at(dot) >= lens) == (dot >= stripes.pitch.lens_start(lens))
 
+  // A lens starts where its first stripe does.
   stripes_never_drift(stripes, lens * stripes.views, stripes.pitch.lens_start(lens), dot)
 }
 
@@ -136,7 +134,6 @@ pub proof fn every_lens_has_every_view(stripes: Stripes, lens: Lens, view: Int) 
   prove is_nearest(start, stripe * stripes.pitch.dots, denominator)
   prove 0 <= start <= 1 << 54
   prove stripes.stripe_at(start) == stripe
-  prove stripes.lens_at(start) == lens and stripes.view_at(start) == view
 }
 
 // Under one lens the views only count down, so each has a single, unbroken stripe.

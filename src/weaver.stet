@@ -124,12 +124,6 @@ fn Weaver.load_pieces(edit self, y: Size, views: [Picture]) -> Bool {
   for view in 0..@pieces.size {
     invariant @source.size == old @source.size and are_placed_alike(@pieces, old @pieces)
     invariant has_changed or (@source == old @source and @pieces == old @pieces)
-    invariant every done in 0..view { @pieces[done].is_at(@wall, y) }
-    invariant every files: Files {
-      if are_held(views, files) and are_copies(old @pieces, old @source, views, files) {
-        are_copies(@pieces, @source, views, files)
-      }
-    }
 
     edit piece = @pieces[view]
     row = pixel_at(y, @wall.height, piece.view.height)

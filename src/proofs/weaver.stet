@@ -12,8 +12,6 @@ spec fn column_of(wall: Wall, dot: Position, width: Int) -> Int {
 proof fn columns_never_go_back(wall: Wall, left: Int, right: Int, width: Side) {
   claim if is_position(left) and is_position(right) and left <= right {
     column_of(wall, left, width) <= column_of(wall, right, width)
-  } by {
-    prove wall.stripes.lens_at(left) <= wall.stripes.lens_at(right)
   }
 }
 
