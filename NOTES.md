@@ -34,7 +34,8 @@
 - Colors are copied as they are, and the prints have no color profile.
 - A view has to be a file and not a pipe. Anything after its pixels is ignored.
 - `--out` has to be a new or empty folder in one that exists, and can't be `.`. A run that's killed
-  leaves .partial-tree-of-NAME beside it, until the next run with that `--out`.
+  leaves .partial-tree-of-NAME beside it, until the next run with that `--out`. If that has been
+  copied or opened to other users, it has to be removed by hand.
 - Numbers may have six decimal places. To keep the arithmetic in range, they stop at 10,000 dpi, a
   length of 1 km, 0.01 to 10,000 lpi, a `--pitch` of 1 m, and 1,000 strips.
 - Memory grows with a panel's width in dots: about 36 MB for a single 100 m panel at 1440 dpi. Each
