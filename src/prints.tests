@@ -19,6 +19,7 @@ fn directory_of(file: [u8]) -> (Int, List<Int>) {
   expect word == 4 or number_at(file, 4, 4) == word
   directory = number_at(file, word, word)
   (first, count) = (directory + count_bytes, number_at(file, directory, count_bytes))
+  expect first + count * (4 + 2 * word) <= file.size
   entries = List.filled_by(count, index => first + index * (4 + 2 * word))
   expect entries.map(entry => number_at(file, entry, 2)).is_sorted()
   expect number_at(file, first + count * (4 + 2 * word), word) == 0
@@ -41,6 +42,7 @@ pub fn field(file: [u8], tag: Int) -> List<Int> {
 
     slot = entry + 4 + word
     start = if bytes * count <= word { slot } else { number_at(file, slot, word) }
+    expect start + count * bytes <= file.size
     return List.filled_by(count, at => number_at(file, start + at * bytes, bytes))
   }
 
