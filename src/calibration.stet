@@ -2,7 +2,7 @@
 
 import ./font
 import ./page { Area, Mark, Page }
-import ./stripes { Position, Stripes }
+import ./stripes { Stripes }
 import ./tiff { Image }
 import ./units { Dpi, Lpi, LpiStep, Millimeters }
 

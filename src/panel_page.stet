@@ -34,13 +34,16 @@ pub fn lay_out(wall: Wall, panel: Panel, step: Int) -> Page {
   claim result.has_edge_at(clear.bottom())
 
   // The first four marks are the frame, whose lines are in step with the lenses of the whole wall.
-  claim result.marks.size >= 4
+  claim result.marks.size >= 12
   claim every side in result.marks[..4] {
     every x in 0..side.area.width {
       dot = panel.across.start + side.area.left + x - clear.left
       if 0 <= dot <= 1 << 54 { side.inks(x) == wall.stripes.is_on_center_line(dot) }
     }
   }
+
+  // The next eight are the crop marks.
+  claim every mark in result.marks[4..12] { is_along_a_cut(mark.area, clear) }
 
   cell = page.cell_size(wall.dpi)
   picture = picture_area(panel, wall.dpi)
@@ -97,17 +100,19 @@ fn frame_areas(picture: Area, cell: Int) -> [Area; 4] {
   ]
 }
 
+spec fn is_along_a_cut(area: Area, picture: Area) -> Bool {
+  area.left + area.width == picture.left
+    or area.left == picture.left + picture.width
+    or area.top + area.height == picture.top
+    or area.top == picture.top + picture.height
+}
+
 // Each crop mark lies just outside the line of a cut, so that its inner edge is that line.
 fn crop_mark_areas(picture: Area, cell: Int) -> List<Area> {
   require cell >= 1
   claim every area in result { is_in_margin(area, picture, cell) }
   claim any area in result { area.top == picture.bottom() }
-  claim every area in result {
-    area.left + area.width == picture.left
-      or area.left == picture.right()
-      or area.top + area.height == picture.top
-      or area.top == picture.bottom()
-  }
+  claim result.size == 8 and every area in result { is_along_a_cut(area, picture) }
 
   (inner, outer) = (picture.grown(crop_mark_start * cell), picture.grown(margin_cells * cell))
   (length, thickness) = (inner.left - outer.left, cell.ceil_div(3))
