@@ -64,3 +64,18 @@ test "a view that's cut short in mid-job fails the job, though some panels were 
   ) fails picture.BadPicture { problem: :cut_short, .. }
   expect io.list_names(".") == ["view.ppm"]
 }
+
+test "a view that's overwritten in mid-job fails the job" {
+  io.save("view.ppm", "P6 2 1 255 aaabbb")
+  views = [Picture.open("view.ppm"), Picture.open("view.ppm")]
+  Disk.time += 1_000_000_000
+  io.open_to_write("view.ppm").write_at(11, "cccddd")
+  stripes = Stripes(Pitch { dots: 5, lenses: 2 }, 2)
+  wall = Wall(stripes, 50, WallSize { width: 20, height: 5 }, Grid { columns: 2, rows: 1 })
+  expect file_trees.save_tree_with(
+    "job",
+    system.TreeOptions { max_total_bytes: 1_000_000 },
+    (edit folder) => add_job(edit folder, "job", wall, views),
+  ) fails io.Error { reason: :changed, .. }
+  expect io.list_names(".") == ["view.ppm"]
+}
