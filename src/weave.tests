@@ -79,3 +79,46 @@ test "a view that's overwritten in mid-job fails the job" {
   ) fails io.Error { reason: :changed, .. }
   expect io.list_names(".") == ["view.ppm"]
 }
+
+type Disturbance = overwritten | rewritten_larger | cut_short | replaced | removed
+
+fn disturb(path: Path, how: Disturbance) {
+  Disk.time += 1_000_000_000
+  match how {
+    :overwritten => io.open_to_write(path).write_at(0, noise(20, 50, 7).file())
+    :rewritten_larger => io.open_to_write(path).write_at(0, noise(21, 50, 7).file())
+    :cut_short => io.open_to_write(path).resize(1500)
+    :replaced => io.save(path, noise(20, 50, 7).file())
+    :removed => io.remove(path)
+  }
+}
+
+test "whatever happens to a view, and whenever, a finished print shows it as it was opened" {
+  (how, victim, moment) = (each(Disturbance.all), each(0..2), each(0..4))
+  views = List.filled_by(2, index => {
+    io.save("./{index}.ppm", noise(20, 50, index).file())
+    Picture.open("./{index}.ppm")
+  })
+
+  // This print is written in four blocks.
+  stripes = Stripes(Pitch { dots: 5, lenses: 2 }, 2)
+  wall = Wall(stripes, 50, WallSize { width: 170, height: 170 }, Grid { columns: 1, rows: 1 })
+  var undisturbed = List<u8>(), file = List<u8>()
+  write_print(wall, wall.panel(0, 0), 0, views, bytes => undisturbed.extend(bytes))
+  expect undisturbed.size.ceil_div(block_bytes) == 4
+
+  write_print(wall, wall.panel(0, 0), 0, views, bytes => {
+    if file.size == moment * block_bytes {
+      disturb("./{victim}.ppm", how) catch e { panic("the fake disk works: {e}") }
+    }
+
+    file.extend(bytes)
+  }) catch e {
+    // An open file is the same whatever becomes of its name, so that's no reason to fail.
+    expect how is :overwritten | :rewritten_larger | :cut_short
+    expect "{e}".contains("{victim}.ppm")
+    return
+  }
+
+  expect file == undisturbed
+}
