@@ -33,6 +33,8 @@
 - With an even number of strips, the extra one is below the spacing that was given.
 - Colors are copied as they are, and the prints have no color profile.
 - A view has to be a file and not a pipe. Anything after its pixels is ignored.
+- A job fails if a view's size or modification time changes before its last panel is woven. A view
+  that's removed, or has another file renamed over it, is woven as it was when the job began.
 - `--out` has to be a new or empty folder in one that exists, and can't be `.`. A run that's killed
   leaves .partial-tree-of-NAME beside it, until the next run with that `--out`. If that has been
   copied or opened to other users, it has to be removed by hand.

@@ -9,18 +9,19 @@ pub BadPicture is Shown {
   fn text(self) -> Text { "\"{@name}\": {@problem.message}" }
 }
 
-pub type Picture { file: io.File, pub readonly header: Header }
+pub type Picture { file: io.File, as_opened: io.Stat, pub readonly header: Header }
 
 pub fn Picture.open(path: Path) -> Picture {
   file = io.open(path)
-  match file.stat().kind {
+  as_opened = file.stat()
+  match as_opened.kind {
     :file => {}
     :folder => fail file.error(:is_folder)
     else => fail file.error(:not_file)
   }
 
   header = find_header(file) catch Problem(problem) { fail BadPicture { name: file.name, problem } }
-  Picture { file, header }
+  Picture { file, as_opened, header }
 }
 
 // Comments can make a header any length, so this reads more and more until it has it all.
@@ -49,5 +50,15 @@ pub fn Picture.read(self, row: Int, column: Int, edit pixels: [u8]) {
   at = @header.pixels_offset + (row * @header.dimensions.width + column) * bytes_per_pixel
   if @file.read_at(at, edit pixels) < pixels.size {
     fail BadPicture { name: @file.name, problem: :cut_short }
+  }
+}
+
+// Fails if the file has been written since it was opened, so far as its size and time show. What
+// has been read could then be parts of two pictures.
+pub fn Picture.check_unchanged(self) {
+  now = @file.stat()
+  if now.size < @as_opened.size { fail BadPicture { name: @file.name, problem: :cut_short } }
+  if now.size != @as_opened.size or now.modified != @as_opened.modified {
+    fail @file.error(:changed)
   }
 }

@@ -106,6 +106,7 @@ fn write_print<E>(
     spec rows = rows + [row]
   }
 
+  for view in views { view.check_unchanged() }
   file = output.finish(write)
   proof_only(Printed { file, rows })
 }

@@ -50,7 +50,7 @@ test "a print is its marks and the model's picture, and nothing else" (dpi: LowD
   expect Print(file) == plain
 }
 
-test "a view that's cut short in mid-job fails the job, though some panels were finished" {
+test "a view that's cut short in mid-job fails the job" {
   out: Path = if each(true, false) { "job" } else { "./{"x".repeat(250)}" }
   io.save("view.ppm", "P6 2 1 255 aaabbb")
   views = [Picture.open("view.ppm"), Picture.open("view.ppm")]

@@ -1,0 +1,46 @@
+#!/usr/bin/env python3
+"""Disturbs jobs of the built program once some panels are finished, and expects nothing to be left."""
+import os
+import subprocess
+import time
+from pathlib import Path
+
+WEAVE = "weave red.ppm blue.ppm --dpi 50 --lpi 20 --wall 1000x1000 --panels 300x300"
+RED = b"P6 1 1 255 \xff\0\0"
+
+# With the long name, the panels are written one at a time.
+NAMES = ["job", "x" * 250]
+
+
+def interrupt(job, name, first_file, disturb):
+    """Calls `disturb` once the job has begun `first_file`. Returns its exit code and its message."""
+    Path("red.ppm").write_bytes(RED)
+    os.utime("red.ppm", (0, 0))
+    command = [os.environ["PROGRAM"], *job.split(), "--out", f"jobs/{name}"]
+    with subprocess.Popen(command, stderr=subprocess.PIPE, text=True) as run:
+        try:
+            while not any(Path("jobs").rglob(first_file)):
+                assert run.poll() is None, "the job ended before it could be disturbed"
+                time.sleep(0.002)
+            disturb(run)
+            _, message = run.communicate(timeout=60)
+        finally:
+            run.kill()
+    assert os.listdir("jobs") == [], f"{job} left {os.listdir('jobs')}"
+    return run.returncode, message
+
+
+def write_view(at, data):
+    with open("red.ppm", "r+b") as file:
+        file.seek(at)
+        file.write(data)
+
+
+Path("blue.ppm").write_bytes(b"P6 1 1 255 \0\0\xff")
+Path("jobs").mkdir()
+
+for name in NAMES:
+    ended = interrupt(WEAVE, name, "r1c20.tif", lambda _: write_view(11, b"\0\xff\0"))
+    assert ended == (1, 'interlace: "red.ppm": it has changed since it was read\n'), ended
+    ended = interrupt(WEAVE, name, "r1c20.tif", lambda _: os.truncate("red.ppm", 12))
+    assert ended == (1, 'interlace: "red.ppm": it\'s cut short\n'), ended
