@@ -52,6 +52,13 @@ test "the lines stay in step beyond the wall's left edge" {
   expect sketch(small_wall(50, 100), 0)[11][15..33] == "..#...##..##...#.."
 }
 
+test "lines of one dot keep their spacing across the wall's left edge" {
+  // As for 12 views at 720 dpi and 60 lpi, each lens's center is just between two dots.
+  stripes = Stripes(Pitch { dots: 12, lenses: 1 }, 12)
+  wall = Wall(stripes, 50, WallSize { width: 100, height: 2 }, Grid { columns: 1, rows: 1 })
+  expect sketch(wall, 0)[11][12..48] == ".....#......".repeat(3)
+}
+
 test "the crop marks enclose exactly the picture" {
   // The picture is 99 dots by 3.
   rows = sketch(small_wall(50, 100), 1)
