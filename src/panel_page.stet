@@ -38,7 +38,7 @@ pub fn lay_out(wall: Wall, panel: Panel, step: Int) -> Page {
   claim every side in result.marks[..4] {
     every x in 0..side.area.width {
       dot = panel.across.start + side.area.left + x - clear.left
-      if 0 <= dot <= 1 << 54 { side.inks(x) == wall.stripes.is_on_center_line(dot) }
+      side.inks(x) == wall.stripes.is_centered(dot, wall.stripes.pitch.lens_over(dot))
     }
   }
 

@@ -21,6 +21,11 @@ pub fn Pitch.lens_start(self, lens: Lens) -> Position {
   lens.mul_div(@dots, @lenses, :half_down) else never
 }
 
+// The lens that a dot's center is under. Beyond the wall's left edge, both are negative.
+pub spec fn Pitch.lens_over(self, dot: Int) -> Int {
+  ((2 * dot + 1) * @lenses).floor_div(2 * @dots)
+}
+
 // Whether `whole` is within a half of the fraction, and is the lower number if two are.
 pub spec fn is_nearest(whole: Int, numerator: Int, denominator: Int) -> Bool {
   -denominator <= 2 * (whole * denominator - numerator) < denominator
