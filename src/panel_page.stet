@@ -24,6 +24,9 @@ pub fn picture_area(panel: Panel, dpi: Dpi) -> Area {
 
 // `step` is the panel's place in the mounting order, counted from 0.
 pub fn lay_out(wall: Wall, panel: Panel, step: Int) -> Page {
+  // Every panel of a wall is within this, which leaves room for the frame's positions.
+  require 0 <= panel.across.start <= panel.across.end <= 1 << 53
+
   // Everything is on the page, and no mark is on the picture.
   spec clear = picture_area(panel, wall.dpi)
   claim result.contains(clear) and result.image.dpi == wall.dpi
@@ -51,10 +54,7 @@ pub fn lay_out(wall: Wall, panel: Panel, step: Int) -> Page {
   // The frame's lines run down the center of each lens, so when a sheet is square on the print and
   // in step with it, the whole frame looks black from straight ahead.
   var marks = frame_areas(picture, cell).map(area => Mark.lines(area, x => {
-    dot = panel.across.start + x - picture.left
-
-    // Beyond the wall's left edge, the lenses would be a mirror image of those on it.
-    wall.stripes.is_on_center_line(if dot < 0 { -1 - dot } else { dot })
+    wall.stripes.is_on_center_line(panel.across.start + x - picture.left)
   }))
 
   marks.append(crop_mark_areas(picture, cell).map(area => Mark.solid(area)))

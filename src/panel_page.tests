@@ -48,8 +48,8 @@ test "the frame's lines continue the middle view's stripes, on all four sides" {
 }
 
 test "the lines stay in step beyond the wall's left edge" {
-  // These are the nine dots on each side of it.
-  expect sketch(small_wall(50, 100), 0)[11][15..33] == "..#...##..##...#.."
+  // These are the nine dots on each side of it. Nine dots are exactly two lenses.
+  expect sketch(small_wall(50, 100), 0)[11][15..33] == ".##...#..".repeat(2)
 }
 
 test "lines of one dot keep their spacing across the wall's left edge" {

@@ -9,6 +9,7 @@ must not panic
 // These ranges keep the arithmetic within an Int, and are far beyond any wall.
 pub type Term = Int where 1 <= it <= 1 << 48
 pub type Position = Int where 0 <= it <= 1 << 54
+pub type SignedPosition = Int where -(1 << 54) <= it <= 1 << 54
 pub type Lens = Int where 0 <= it <= 1 << 32
 
 // The width of a lens: so many dots are exactly as wide as so many lenses.
@@ -23,6 +24,10 @@ pub fn Pitch.lens_start(self, lens: Lens) -> Position {
 
 // The lens that a dot's center is under. Beyond the wall's left edge, both are negative.
 pub spec fn Pitch.lens_over(self, dot: Int) -> Int {
+  opaque
+
+  claim 2 * result * @dots <= (2 * dot + 1) * @lenses < 2 * (result + 1) * @dots
+
   ((2 * dot + 1) * @lenses).floor_div(2 * @dots)
 }
 
@@ -80,12 +85,15 @@ pub fn Stripes.view_at(self, dot: Position) -> Position {
 }
 
 // Whether a dot is on the line that runs down the middle of its lens, and is as wide as one stripe.
-pub fn Stripes.is_on_center_line(self, dot: Position) -> Bool {
-  claim result == @is_centered(dot, @lens_at(dot))
+// The lines go on beyond the wall's left edge, as a lens sheet does before it's trimmed.
+pub fn Stripes.is_on_center_line(self, dot: SignedPosition) -> Bool {
+  claim result == @is_centered(dot, @pitch.lens_over(dot))
 
   half_stripes = (2 * dot + 1).mul_div(@views * @pitch.lenses, @pitch.dots, :floor) else never
-  prove half_stripes / (2 * @views) == @lens_at(dot)
-  @views - 1 <= half_stripes % (2 * @views) <= @views
+  spec lens = @pitch.lens_over(dot)
+  prove 2 * lens * @views <= half_stripes < 2 * (lens + 1) * @views
+  prove half_stripes.floor_mod(2 * @views) == half_stripes - 2 * lens * @views
+  @views - 1 <= half_stripes.floor_mod(2 * @views) <= @views
 }
 
 // Whether a dot's center is within half a stripe of a lens's exact center. Of two dots that are
