@@ -26,3 +26,8 @@ test "a file that shrinks after it's opened is noticed" {
   var pixels = List.filled(3, u8(0))
   expect picture.read(1, 0, edit pixels) fails BadPicture { problem: :cut_short, .. }
 }
+
+test "a view whose header ends in CR LF isn't read a byte out of step" {
+  io.save("view.ppm", "P6\r\n2 1\r\n255\r\nrgbrgb")
+  expect Picture.open("view.ppm") fails BadPicture { .. }
+}
