@@ -20,3 +20,23 @@ test "each problem is named" {
   expect read_header("P6 4294967296 4294967296 255 ", 100) fails :cut_short
   expect read_header(sample, sample.size + 599) fails :cut_short
 }
+
+// Returns where the pixels of a 2 x 1 picture are taken to start, or none if it's refused.
+fn pixels_offset_in(file: [u8]) -> Size? {
+  header = read_header(file, file.size) catch _ { return none }
+  (header else panic("the whole header is there")).pixels_offset
+}
+
+const last_line = "P6 2 1 255"
+
+test "however its last line ends, no part of a header is taken for pixels" (pixels: [u8; 6]) {
+  blanks = concat([each("", " ", "\t"), each("", " ", " # note")])
+  header = concat([last_line, blanks, each("\n", "\r", "\r\n", "\r\r\n")])
+  if pixels_offset_in(concat([header, pixels])) is some(offset) { expect offset == header.size }
+}
+
+test "a right header is accepted, whatever its pixels look like" (after: List<u8>) {
+  pixels = concat([each("\n", "\r", " ", "#", "a"), "\nbcde"])
+  expect pixels_offset_in(concat([last_line, each(" ", "\t", "\r"), pixels])) == last_line.size + 1
+  expect pixels_offset_in(concat([last_line, "\n", pixels, after])) == last_line.size + 1
+}
