@@ -32,7 +32,8 @@
 - A calibration strip counts as two views, black and white, so it's refused below two dots per lens.
 - With an even number of strips, the extra one is below the spacing that was given.
 - Colors are copied as they are, and the prints have no color profile.
-- A view has to be a file and not a pipe. Anything after its pixels is ignored.
+- A view has to be a file and not a pipe. Anything after its pixels is ignored. But a view with bytes
+  to spare is refused if its header's last line goes on past the one byte that PPM allows, as with CR LF.
 - A job fails if a view's size or modification time changes before its last panel is woven. A view
   that's removed, or has another file renamed over it, is woven as it was when the job began.
 - `--out` has to be a new or empty folder in one that exists, and can't be `.`. A run that's killed

@@ -28,6 +28,7 @@ test "a file that shrinks after it's opened is noticed" {
 }
 
 test "a view whose header ends in CR LF isn't read a byte out of step" {
-  io.save("view.ppm", "P6\r\n2 1\r\n255\r\nrgbrgb")
-  expect Picture.open("view.ppm") fails BadPicture { .. }
+  // With one of these comments, the first read ends between the CR and the LF.
+  io.save("view.ppm", "P6\r\n#{"x".repeat(each(235..245))}\r\n2 1\r\n255\r\nrgbrgb")
+  expect Picture.open("view.ppm") fails BadPicture { problem: :long_line_end, .. }
 }

@@ -18,13 +18,14 @@ pub table Problem | message: Str {
   not_ppm         | "it isn't a binary PPM (P6) picture"
   bad_header      | "its header is damaged"
   not_8_bits      | "its colors don't have 8 bits each"
+  long_line_end   | "its header has to end in one LF straight after the 255, and not in CR LF or blanks"
   cut_short       | "it's cut short"
 }
 
 const digits = ascii_set("0123456789")
 const line_ends = ascii_set("\r\n")
 
-// `start` is the first bytes of a file. Returns none if they end before the header does.
+// `start` is the first bytes of a file. Returns none if it takes more of them to tell.
 pub fn read_header(start: [u8], file_size: Size) -> Header? fails Problem {
   // A header is only accepted if the file has every pixel that it promises.
   claim if succeeds and result is some(header) {
@@ -41,6 +42,14 @@ pub fn read_header(start: [u8], file_size: Size) -> Header? fails Problem {
 
   pixels_offset = at + 1
   if (file_size - pixels_offset) / bytes_per_pixel / width < height { fail :cut_short }
+
+  // If the line seems to go on, and the file has bytes to spare, the pixels may well start later.
+  // Reading them from here would swap every one's colors.
+  if start[at] != '\n' and file_size - pixels_offset > width * height * bytes_per_pixel {
+    next = try start.get(pixels_offset)
+    if next.is_space() or next == '#' { fail :long_line_end }
+  }
+
   Header { dimensions: Dimensions { width, height }, pixels_offset }
 }
 
