@@ -1,6 +1,7 @@
 #!/usr/bin/env python3
 """Disturbs jobs of the built program once some panels are finished, and expects nothing to be left."""
 import os
+import signal
 import subprocess
 import time
 from pathlib import Path
@@ -11,13 +12,21 @@ RED = b"P6 1 1 255 \xff\0\0"
 # With the long name, the panels are written one at a time.
 NAMES = ["job", "x" * 250]
 
+SIGNALS = [signal.SIGINT, signal.SIGTERM, signal.SIGHUP]
+
+
+# A shell's background job starts with some of them ignored.
+def heed_signals():
+    for number in SIGNALS:
+        signal.signal(number, signal.SIG_DFL)
+
 
 def interrupt(job, name, first_file, disturb):
     """Calls `disturb` once the job has begun `first_file`. Returns its exit code and its message."""
     Path("red.ppm").write_bytes(RED)
     os.utime("red.ppm", (0, 0))
     command = [os.environ["PROGRAM"], *job.split(), "--out", f"jobs/{name}"]
-    with subprocess.Popen(command, stderr=subprocess.PIPE, text=True) as run:
+    with subprocess.Popen(command, stderr=subprocess.PIPE, text=True, preexec_fn=heed_signals) as run:
         try:
             while not any(Path("jobs").rglob(first_file)):
                 assert run.poll() is None, "the job ended before it could be disturbed"
@@ -44,3 +53,6 @@ for name in NAMES:
     assert ended == (1, 'interlace: "red.ppm": it has changed since it was read\n'), ended
     ended = interrupt(WEAVE, name, "r1c20.tif", lambda _: os.truncate("red.ppm", 12))
     assert ended == (1, 'interlace: "red.ppm": it\'s cut short\n'), ended
+
+ended = interrupt(WEAVE, "job", "r1c20.tif", lambda run: run.send_signal(signal.SIGINT))
+assert ended[0] == -signal.SIGINT, ended
