@@ -226,6 +226,35 @@ test "a calibration, or a job that's written a panel at a time, is all or nothin
   with_tool(() => check_all_or_nothing(command))
 }
 
+test "whenever Ctrl-C comes, a job is either finished or leaves nothing" with scenarios {
+  // The longest delays come after the job has ended.
+  delay = 10ms * each(0..40)
+  with_tool(() => {
+    job = "weave a b {small_job} --panels 2x1"
+    expect run_command("{job} -o whole") == CommandResult {}
+    before = files_on_disk()
+
+    scenarios.set_disk_fault(:slow(10ms), optional: true)
+    running = scenarios.start_command("{job} -o job")
+    scenarios.wait(delay)
+    running.signal(:int)
+    exit_code = running.wait_for_exit(1m)
+    scenarios.set_disk_fault(:ok)
+
+    added = files_on_disk().filter(name => not before.has(name))
+    if added.is_empty() {
+      expect exit_code == 130 and delay < 390ms
+    } else {
+      expect added == ["job/mounting.txt", "job/r1c1.tif", "job/r1c2.tif"]
+      for name in added {
+        expect read_file_bytes(name) == read_file_bytes("whole/{name[4..]}")
+      }
+    }
+  })
+}
+
+fn files_on_disk() -> List<Text> { main_host().edit_disk(disk => disk.files.keys().sorted()) }
+
 test "two jobs that race for one folder don't mix their panels" with scenarios {
   with_tool(
     () => check_concurrent(

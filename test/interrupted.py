@@ -1,5 +1,6 @@
 #!/usr/bin/env python3
-"""Disturbs jobs of the built program once some panels are finished, and expects nothing to be left."""
+"""Disturbs jobs of the built program while they write, and expects nothing to be left."""
+import itertools
 import os
 import signal
 import subprocess
@@ -7,6 +8,7 @@ import time
 from pathlib import Path
 
 WEAVE = "weave red.ppm blue.ppm --dpi 50 --lpi 20 --wall 1000x1000 --panels 300x300"
+CALIBRATE = "calibrate --dpi 1440 --lpi 40 --strips 100 --length 1200"
 RED = b"P6 1 1 255 \xff\0\0"
 
 # With the long name, the panels are written one at a time.
@@ -54,5 +56,7 @@ for name in NAMES:
     ended = interrupt(WEAVE, name, "r1c20.tif", lambda _: os.truncate("red.ppm", 12))
     assert ended == (1, 'interlace: "red.ppm": it\'s cut short\n'), ended
 
-ended = interrupt(WEAVE, "job", "r1c20.tif", lambda run: run.send_signal(signal.SIGINT))
-assert ended[0] == -signal.SIGINT, ended
+for job, first_file in [(WEAVE, "mounting.txt"), (WEAVE, "r1c20.tif"), (CALIBRATE, "strips.tif")]:
+    for name, number in itertools.product(NAMES, SIGNALS):
+        code, message = interrupt(job, name, first_file, lambda run: run.send_signal(number))
+        assert code == -number and message.endswith(": it was stopped\n"), (code, message)
