@@ -36,9 +36,12 @@
   to spare is refused if its header's last line goes on past the one byte that PPM allows, as with CR LF.
 - A job fails if a view's size or modification time changes before its last panel is woven. A view
   that's removed, or has another file renamed over it, is woven as it was when the job began.
-- `--out` has to be a new or empty folder in one that exists, and can't be `.`. A run that's killed
-  leaves .partial-tree-of-NAME beside it, until the next run with that `--out`. If that has been
-  copied or opened to other users, it has to be removed by hand.
+- `--out` has to be a new or empty folder in one that exists, and can't be `.` or a link.
+- Ctrl-C, SIGTERM or SIGHUP stops a job, removes what it has written, and ends the program by that
+  signal. If the job was all but done, its folder may be there, complete.
+- A run that's killed outright, or by a second Ctrl-C, or that can't clean up within 30 s, leaves
+  .partial-tree-of-NAME beside `--out`, until the next run with that `--out`. If that has been copied
+  or opened to other users, it has to be removed by hand.
 - Numbers may have six decimal places. To keep the arithmetic in range, they stop at 10,000 dpi, a
   length of 1 km, 0.01 to 10,000 lpi, a `--pitch` of 1 m, and 1,000 strips.
 - Memory grows with a panel's width in dots: about 36 MB for a single 100 m panel at 1440 dpi. Each

@@ -4,6 +4,7 @@ import cli
 import error
 import file_trees { TreeWriter }
 import io
+import sockets
 import system
 import ./calibration
 import ./draft { Draft }
@@ -28,6 +29,9 @@ claim before file_trees.save_tree_with(_, options, _) {
 
 const exit_refused: u8 = 1
 
+// How long a signal waits for a slow disk. A second Ctrl-C doesn't wait.
+const cleanup_time = 30s
+
 // Everything is saved through here. The folder appears whole or not at all, and has to be new or
 // empty, so that panels from two jobs can never be mixed up.
 fn save_folder<E>(out: cli.File, fill: fn(edit TreeWriter) fails E | error.Error) {
@@ -38,9 +42,14 @@ fn save_folder<E>(out: cli.File, fill: fn(edit TreeWriter) fails E | error.Error
     allow_empty_target: true,
   }
 
-  file_trees.save_tree_with(out.path(), options, fill) catch error.Error(e) {
-    fail error.other("couldn't create {out}: {e.text()}")
-  }
+  // A signal cancels the save, which then removes its hidden, unfinished folder.
+  (_, received) = sockets.until_signal([:int, :term, :hup], cleanup_time, () => {
+    file_trees.save_tree_with(out.path(), options, fill) catch error.Error(e) {
+      fail error.other("couldn't create {out}: {e.text()}")
+    }
+  })
+
+  if received is some(signal) { Signals.exit_with_signal(signal) }
 }
 
 fn calibrate(request: Calibrate) {
