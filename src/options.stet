@@ -75,7 +75,9 @@ pub fn Job.lay_out(self, views: ViewCount) -> Wall {
       and result.dpi == @dpi
       and result.grid == @panels
       and lenses_fit(result.lenses, result.stripes.pitch, @wall.width, @dpi)
+      and not lenses_fit(result.lenses + 1, result.stripes.pitch, @wall.width, @dpi)
       and dots_fit(result.height, @wall.height, @dpi)
+      and not dots_fit(result.height + 1, @wall.height, @dpi)
   }
 
   pitch = if @lpi is some(lpi) {

@@ -38,6 +38,7 @@ pub fn lay_out(wall: Wall, panel: Panel, step: Int) -> Page {
 
   // The first four marks are the frame, whose lines are in step with the lenses of the whole wall.
   claim result.marks.size >= 12
+  claim every side in result.marks[..4] { spans(side.area, clear) }
   claim every side in result.marks[..4] {
     every x in 0..side.area.width {
       dot = panel.across.start + side.area.left + x - clear.left
@@ -47,6 +48,9 @@ pub fn lay_out(wall: Wall, panel: Panel, step: Int) -> Page {
 
   // The next eight are the crop marks.
   claim every mark in result.marks[4..12] { is_along_a_cut(mark.area, clear) }
+  claim every cut: Cut {
+    any mark in result.marks[4..12] { is_along(mark.area, cut, clear) }
+  }
 
   cell = page.cell_size(wall.dpi)
   picture = picture_area(panel, wall.dpi)
@@ -86,9 +90,16 @@ spec fn is_in_margin(area: Area, picture: Area, cell: Int) -> Bool {
     and not (0 < top + area.height < picture.height)
 }
 
+// Whether an area isn't empty, and runs the whole length of one of the picture's sides.
+spec fn spans(area: Area, picture: Area) -> Bool {
+  is_across = area.left < picture.left and picture.left + picture.width < area.left + area.width
+  is_down = area.top < picture.top and picture.top + picture.height < area.top + area.height
+  area.width > 0 and area.height > 0 and (is_across or is_down)
+}
+
 fn frame_areas(picture: Area, cell: Int) -> [Area; 4] {
   require cell >= 1
-  claim every area in result { is_in_margin(area, picture, cell) }
+  claim every area in result { is_in_margin(area, picture, cell) and spans(area, picture) }
 
   (inner, outer) = (picture.grown(frame_start * cell), picture.grown(frame_end * cell))
   thickness = inner.left - outer.left
@@ -100,11 +111,19 @@ fn frame_areas(picture: Area, cell: Int) -> [Area; 4] {
   ]
 }
 
+type Cut = left | right | top | bottom
+
+spec fn is_along(area: Area, cut: Cut, picture: Area) -> Bool {
+  area.width > 0 and area.height > 0 and match cut {
+    :left => area.left + area.width == picture.left
+    :right => area.left == picture.left + picture.width
+    :top => area.top + area.height == picture.top
+    :bottom => area.top == picture.top + picture.height
+  }
+}
+
 spec fn is_along_a_cut(area: Area, picture: Area) -> Bool {
-  area.left + area.width == picture.left
-    or area.left == picture.left + picture.width
-    or area.top + area.height == picture.top
-    or area.top == picture.top + picture.height
+  any cut: Cut { is_along(area, cut, picture) }
 }
 
 // Each crop mark lies just outside the line of a cut, so that its inner edge is that line.
@@ -113,6 +132,9 @@ fn crop_mark_areas(picture: Area, cell: Int) -> List<Area> {
   claim every area in result { is_in_margin(area, picture, cell) }
   claim any area in result { area.top == picture.bottom() }
   claim result.size == 8 and every area in result { is_along_a_cut(area, picture) }
+  claim every cut: Cut {
+    any area in result { is_along(area, cut, picture) }
+  }
 
   (inner, outer) = (picture.grown(crop_mark_start * cell), picture.grown(margin_cells * cell))
   (length, thickness) = (inner.left - outer.left, cell.ceil_div(3))
