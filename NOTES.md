@@ -1,9 +1,21 @@
 # Notes
 
 ## Open questions
-- **Should the stripes be corrected for viewing distance?** The spec doesn't mention it, so they
-  aren't: one measured spacing is used for the whole wall. A visitor close to a wide wall will see
-  the change sweep along it, and not happen everywhere at once.
+- **Should the stripes be corrected for viewing distance?** The spec doesn't mention it. One measured
+  spacing is used for the whole wall, and each panel's sheet is set from straight ahead of that panel.
+  But the strips are read from where visitors will stand, which gives a spacing a little wider than the
+  sheet's own. Each panel then aims at a spot in front of itself, and the picture can jump at a seam:
+  by calculation, about 4 of 12 views, for 1200 mm panels at 40 lpi that are seen from 3 m. With the
+  sheet's own spacing there's no jump, but the change sweeps along the wall. For it to happen everywhere
+  at once, the job would need the distance. Try two real panels before printing a wall.
+- **How closely should the spacing be measured?** The default strips are 0.02 lpi apart and 150 mm long.
+  The nearest can be half a lens out across a 1200 mm panel, and the instructions leave a second round
+  to the installer. They mention a smaller `--step`, but not the longer `--length` that it needs.
+- **Should a view with bytes to spare be refused?** They're ignored, since PPM lets one file hold several
+  pictures. So a view that has four bytes a pixel, too small a size in its header, or a blank line after
+  it, is woven as a wrong picture with no warning.
+- **Should mounting.txt list the views?** They're used in the order given, and nothing shows it. A shell
+  expands view*.ppm as 1, 10, 11, 12, 2 and so on, which would only be seen on the wall.
 - **Do the panels touch?** They're taken to butt together, since they have to rejoin into the
   unsplit picture. Nothing is left out for a gap or a frame, and there's no bleed.
 - **Which file formats does the print shop use?** The spec names none. Views are binary PPM, and
