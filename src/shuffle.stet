@@ -114,6 +114,7 @@ fn shuffles_for(sources: [Size]) -> List<Shuffle> {
   var shuffles = List<Shuffle>(), previous: Size = 0
   in_order = sources.sorted()
   for done, window in in_order {
+    // `previous` is the start of the latest window.
     invariant previous == if shuffles.is_empty() { 0 } else { shuffles[shuffles.size - 1].0 }
     invariant every later in done..in_order.size { previous <= in_order[later] }
     invariant every lane, source in sources {

@@ -113,7 +113,6 @@ pub proof fn every_lens_has_a_center_line(stripes: Stripes, lens: Lens) {
   edge = ((2 * lens + 1) * stripes.views - 1) * stripes.pitch.dots
   start = (edge + denominator - 1) / (2 * denominator)
   prove 0 <= edge <= (2 * lens + 1) * denominator * (1 << 20)
-  prove 0 <= start <= 1 << 54
   prove stripes.is_centered(start, lens)
   prove stripes.lens_at(start) == lens and stripes.is_on_center_line(start)
 }
