@@ -230,6 +230,9 @@ test "whenever Ctrl-C comes, a job is either finished or leaves nothing" with sc
   // The longest delays come after the job has ended.
   delay = 10ms * each(0..40)
   with_tool(() => {
+    // The simulated disk is in memory, and a thorough run also tries much larger numbers in the
+    // job.
+    main_host().edit_disk(disk => { disk.free_bytes = 10_000_000 })
     job = "weave a b {small_job} --panels 2x1"
     expect run_command("{job} -o whole") == CommandResult {}
     before = files_on_disk()
