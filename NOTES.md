@@ -1,26 +1,9 @@
 # Notes
 
 ## Open questions
-- **Should the stripes be corrected for viewing distance?** The spec doesn't mention it. One measured
-  spacing is used for the whole wall, and each panel's sheet is set from straight ahead of that panel.
-  But the strips are read from where visitors will stand, which gives a spacing a little wider than the
-  sheet's own. Each panel then aims at a spot in front of itself, and the picture can jump at a seam:
-  by calculation, about 4 of 12 views, for 1200 mm panels at 40 lpi that are seen from 3 m. With the
-  sheet's own spacing there's no jump, but the change sweeps along the wall. For it to happen everywhere
-  at once, the job would need the distance. Try two real panels before printing a wall.
-- **How closely should the spacing be measured?** The default strips are 0.02 lpi apart and 150 mm long.
-  The nearest can be half a lens out across a 1200 mm panel, and the instructions leave a second round
-  to the installer. They mention a smaller `--step`, but not the longer `--length` that it needs.
 - **Should a view with bytes to spare be refused?** They're ignored, since PPM lets one file hold several
   pictures. So a view that has four bytes a pixel, too small a size in its header, or a blank line after
   it, is woven as a wrong picture with no warning.
-- **Should mounting.txt list the views?** They're used in the order given, and nothing shows it. A shell
-  expands view*.ppm as 1, 10, 11, 12, 2 and so on, which would only be seen on the wall.
-- **Do the panels touch?** They're taken to butt together, since they have to rejoin into the
-  unsplit picture. Nothing is left out for a gap or a frame, and there's no bleed.
-- **Which file formats does the print shop use?** The spec names none. Views are binary PPM, and
-  prints are uncompressed RGB TIFF, which can state the printer's resolution exactly. Most rows
-  repeat the one above, so a compressed TIFF could be much smaller, and quicker to write.
 
 ## Rules that must always hold
 1. Every lens covers one stripe from every view, in order. A job is refused if, and only if, its
@@ -33,8 +16,10 @@
 5. A calibration strip has exactly the spacing that its label would give a wall.
 6. The mounting order has every panel once, and never before the ones below it and to its left.
 7. A job's folder is complete or isn't there, and no existing file is overwritten.
+8. mounting.txt lists every view, in the order in which they were woven.
 
 ## Other rules
+- Panels touch. Nothing is left out for a gap or a frame, and there's no bleed.
 - The picture has as many whole lenses as fit on the wall, so it can be up to a lens narrower.
 - Columns share those lenses as evenly as they can. A panel can be up to a lens wider or narrower than
   its share of the wall, so order sheets by the plan's sizes.
@@ -43,7 +28,12 @@
 - A job needs at least two views, and each panel needs a whole lens and a row of dots.
 - A calibration strip counts as two views, black and white, so it's refused below two dots per lens.
 - With an even number of strips, the extra one is below the spacing that was given.
-- Colors are copied as they are, and the prints have no color profile.
+- The strips' instructions call for a second round, with `--length` as wide as a panel and `--step` as
+  3 divided by that length.
+- Prints are uncompressed RGB TIFF. Colors are copied as they are, and there's no color profile.
+- mounting.txt has a line for each view, between its table and its instructions, and two for a file
+  that's given twice. A name is whole and as it was typed. It's quoted and escaped as in the message for
+  a missing file, so a line break is `\x0a`, a double quote is `\x22` and a backslash is `\x5c`.
 - A view has to be a file and not a pipe. Anything after its pixels is ignored. But a view with bytes
   to spare is refused if its header's last line goes on past the one byte that PPM allows, as with CR LF.
 - A job fails if a view's size or modification time changes before its last panel is woven. A view
