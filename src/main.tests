@@ -199,6 +199,46 @@ test "a job that's refused says why, and saves nothing" with scenarios {
   })
 }
 
+const tiny_job = "--dpi 100 --lpi 25 --wall 20x5"
+
+table Spare      | file: Str                        | wanted: Int | found: Int {
+  blank_line     | "P6\n2 1\n255\n\nabcdef"         | 6           | 7
+  comment_line   | "P6\n2 1\n255\n# note\nabcdef"   | 6           | 13
+  rgba           | "P6\n2 2\n255\nabc~def~ghi~jkl~" | 12          | 16
+  line_end       | "P6 1 1 255 abc\n"               | 3           | 4
+  second_picture | "P6 1 1 255\nabcP6 1 1 255\ndef" | 3           | 17
+}
+
+test "a view with bytes to spare is refused, if it's the first that's bad" with scenarios {
+  (spare, views) = (each(Spare.all), each("x.ppm a", "a x.ppm", "a x.ppm short.ppm"))
+  with_tool(() => {
+    write_file("x.ppm", spare.file)
+    write_file("short.ppm", "P6\n2 1\n255\nabc")
+    before = files_on_disk()
+    counts = "its header calls for {spare.wanted} bytes of pixels, and it has {spare.found}"
+    expect run_command("weave {views} {tiny_job} --out job")
+      == refusal(1, "\"x.ppm\": it has bytes to spare: {counts}")
+    expect files_on_disk() == before
+  })
+}
+
+test "a view whose header ends in CR LF is refused for that, and not for its size" with scenarios {
+  with_tool(() => {
+    write_file("x.ppm", "P6\r\n2 1\r\n255\r\nabcdef")
+    reason = "its header has to end in one LF straight after the 255, and not in CR LF or blanks"
+    expect run_command("weave a x.ppm {tiny_job} --out job") == refusal(1, "\"x.ppm\": {reason}")
+  })
+}
+
+test "views of the right size are woven, even if their pixels look like a header" with scenarios {
+  with_tool(() => {
+    write_file("x.ppm", "P6\n1 1\n255\n\n\n\n")
+    write_file("y.ppm", "P6 1 1 255\r\n# ")
+    expect run_command("weave x.ppm y.ppm {tiny_job} --out job") == CommandResult {}
+    expect trimmed(print_at("job/r1c1.tif"))[0] == "\n# \n# \n\n\n\n\n\n".repeat(19).bytes
+  })
+}
+
 test "neither an earlier job nor a view is overwritten" with scenarios {
   with_tool(() => {
     expect run_command("weave a b {small_job} -o job") == CommandResult {}
