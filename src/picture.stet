@@ -12,6 +12,12 @@ pub BadPicture is Shown {
 pub type Picture { file: io.File, as_opened: io.Stat, pub readonly header: Header }
 
 pub fn Picture.open(path: Path) -> Picture {
+  // Every byte after the header is one of the pixels, and none is missing.
+  claim never uses files except [files.read]
+  claim every contents: List<u8> {
+    if succeeds and result.holds(contents) { contents.size == result.header.end_of_pixels() }
+  }
+
   file = io.open(path)
   as_opened = file.stat()
   match as_opened.kind {

@@ -14,6 +14,10 @@ pub spec fn Header.offset_of(self, row: Int, column: Int) -> Int {
   @pixels_offset + (row * @dimensions.width + column) * 3
 }
 
+pub spec fn Header.end_of_pixels(self) -> Int {
+  @pixels_offset + @dimensions.width * @dimensions.height * 3
+}
+
 pub table Problem | message: Str {
   not_ppm         | "it isn't a binary PPM (P6) picture"
   bad_header      | "its header is damaged"
@@ -27,10 +31,8 @@ const line_ends = ascii_set("\r\n")
 
 // `start` is the first bytes of a file. Returns none if it takes more of them to tell.
 pub fn read_header(start: [u8], file_size: Size) -> Header? fails Problem {
-  // A header is only accepted if the file has every pixel that it promises.
-  claim if succeeds and result is some(header) {
-    header.pixels_offset + header.dimensions.width * header.dimensions.height * 3 <= file_size
-  }
+  // A header is only accepted if the file ends exactly where its pixels do.
+  claim if succeeds and result is some(header) { header.end_of_pixels() == file_size }
 
   if not start.starts_with("P6") { fail :not_ppm }
   var at: Size = 2

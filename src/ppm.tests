@@ -35,8 +35,18 @@ test "however its last line ends, no part of a header is taken for pixels" (pixe
   if pixels_offset_in(concat([header, pixels])) is some(offset) { expect offset == header.size }
 }
 
-test "a right header is accepted, whatever its pixels look like" (after: List<u8>) {
+test "a right header is accepted, whatever its pixels look like" {
   pixels = concat([each("\n", "\r", " ", "#", "a"), "\nbcde"])
-  expect pixels_offset_in(concat([last_line, each(" ", "\t", "\r"), pixels])) == last_line.size + 1
-  expect pixels_offset_in(concat([last_line, "\n", pixels, after])) == last_line.size + 1
+  expect pixels_offset_in(concat([last_line, each(" ", "\t", "\r", "\n"), pixels]))
+    == last_line.size + 1
+}
+
+type SmallSide = Int where 1 <= it <= 4
+
+test "only a file of the right size is accepted" (width: SmallSide, height: SmallSide, fill: u8) {
+  header = concat(["P6 {width} {height} 255", each(" ", "\t", "\r", "\n")])
+  for size in 0..=8 * width * height {
+    expect pixels_offset_in(concat([header, List.filled(size, fill)]))
+      == if size == 3 * width * height { header.size } else { none }
+  }
 }
