@@ -1,9 +1,7 @@
 # Notes
 
 ## Open questions
-- **Should a view with bytes to spare be refused?** They're ignored, since PPM lets one file hold several
-  pictures. So a view that has four bytes a pixel, too small a size in its header, or a blank line after
-  it, is woven as a wrong picture with no warning.
+None.
 
 ## Rules that must always hold
 1. Every lens covers one stripe from every view, in order. A job is refused if, and only if, its
@@ -17,6 +15,7 @@
 6. The mounting order has every panel once, and never before the ones below it and to its left.
 7. A job's folder is complete or isn't there, and no existing file is overwritten.
 8. mounting.txt lists every view, in the order in which they were woven.
+9. A view is woven only if every byte after its header is one of its pixels, and none is missing.
 
 ## Other rules
 - Panels touch. Nothing is left out for a gap or a frame, and there's no bleed.
@@ -34,8 +33,10 @@
 - mounting.txt has a line for each view, between its table and its instructions, and two for a file
   that's given twice. A name is whole and as it was typed. It's quoted and escaped as in the message for
   a missing file, so a line break is `\x0a`, a double quote is `\x22` and a backslash is `\x5c`.
-- A view has to be a file and not a pipe. Anything after its pixels is ignored. But a view with bytes
-  to spare is refused if its header's last line goes on past the one byte that PPM allows, as with CR LF.
+- A view has to be a file and not a pipe. If several views are bad, the first that was listed is named.
+- A view's header ends one byte after its 255, and a view of the right size from there is accepted,
+  whatever its pixels look like. One with bytes to spare is refused with both counts, unless its header's
+  last line seems to go on, as with CR LF, which has its own message.
 - A job fails if a view's size or modification time changes before its last panel is woven. A view
   that's removed, or has another file renamed over it, is woven as it was when the job began.
 - `--out` has to be a new or empty folder in one that exists, and can't be `.` or a link.

@@ -6,7 +6,7 @@ import ./ppm { Header, Problem, bytes_per_pixel }
 pub data BadPicture { name: Text, problem: Problem }
 
 pub BadPicture is Shown {
-  fn text(self) -> Text { "\"{@name}\": {@problem.message}" }
+  fn text(self) -> Text { "\"{@name}\": {@problem.message()}" }
 }
 
 pub type Picture { file: io.File, as_opened: io.Stat, pub readonly header: Header }

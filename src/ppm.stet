@@ -18,12 +18,25 @@ pub spec fn Header.end_of_pixels(self) -> Int {
   @pixels_offset + @dimensions.width * @dimensions.height * 3
 }
 
-pub table Problem | message: Str {
-  not_ppm         | "it isn't a binary PPM (P6) picture"
-  bad_header      | "its header is damaged"
-  not_8_bits      | "its colors don't have 8 bits each"
-  long_line_end   | "its header has to end in one LF straight after the 255, and not in CR LF or blanks"
-  cut_short       | "it's cut short"
+pub type Problem =
+  | not_ppm
+  | bad_header
+  | not_8_bits
+  | long_line_end
+  | cut_short
+  | bytes_to_spare(wanted: Int, found: Int)
+
+pub fn Problem.message(self) -> Text {
+  match self {
+    :not_ppm => "it isn't a binary PPM (P6) picture"
+    :bad_header => "its header is damaged"
+    :not_8_bits => "its colors don't have 8 bits each"
+    :long_line_end =>
+      "its header has to end in one LF straight after the 255, and not in CR LF or blanks"
+    :cut_short => "it's cut short"
+    :bytes_to_spare(wanted, found) =>
+      "it has bytes to spare: its header calls for {wanted} bytes of pixels, and it has {found}"
+  }
 }
 
 const digits = ascii_set("0123456789")
@@ -43,13 +56,16 @@ pub fn read_header(start: [u8], file_size: Size) -> Header? fails Problem {
   if not (try start.get(at)).is_space() { fail :bad_header }
 
   pixels_offset = at + 1
-  if (file_size - pixels_offset) / bytes_per_pixel / width < height { fail :cut_short }
+  found = file_size - pixels_offset
+  if found / bytes_per_pixel / width < height { fail :cut_short }
 
-  // If the line seems to go on, and the file has bytes to spare, the pixels may well start later.
-  // Reading them from here would swap every one's colors.
-  if start[at] != '\n' and file_size - pixels_offset > width * height * bytes_per_pixel {
+  // The file can't show which bytes are the spare ones, so none can be skipped.
+  wanted = width * height * bytes_per_pixel
+  if found > wanted {
+    // If the header's last line seems to go on, that's the likely cause.
     next = try start.get(pixels_offset)
-    if next.is_space() or next == '#' { fail :long_line_end }
+    if start[at] != '\n' and (next.is_space() or next == '#') { fail :long_line_end }
+    fail :bytes_to_spare(wanted, found)
   }
 
   Header { dimensions: Dimensions { width, height }, pixels_offset }

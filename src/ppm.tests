@@ -19,6 +19,7 @@ test "each problem is named" {
   expect read_header("P6 99999999999999999999 1 255 ", 100) fails :bad_header
   expect read_header("P6 4294967296 4294967296 255 ", 100) fails :cut_short
   expect read_header(sample, sample.size + 599) fails :cut_short
+  expect read_header(sample + "abc", sample.size + 601) fails :bytes_to_spare(600, 601)
 }
 
 // Returns where the pixels of a 2 x 1 picture are taken to start, or none if it's refused.
