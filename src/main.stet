@@ -68,9 +68,10 @@ fn run(command: Command) {
     :weave(files, job, request) => {
       wall = job.lay_out(files.size)
       views = files.map(file => Picture.open(file.path()))
+      names: List<Text> = files.map(file => file.text())
       save_folder(
         request.out,
-        (edit folder) => weave.add_job(edit folder, request.out.path(), wall, views),
+        (edit folder) => weave.add_job(edit folder, request.out.path(), wall, views, names),
       )
     }
   }

@@ -3,6 +3,7 @@ import server/scenarios {
   CommandResult, check_all_or_nothing, check_concurrent, main_host, read_file, read_file_bytes,
   run_command, write_file,
 }
+import shlex
 import ./font
 import ./model { Model, View, noise }
 import ./prints { Print }
@@ -22,6 +23,9 @@ fn with_tool(scene: fn()) {
 
 // This has 17 lenses of 500/113 dots, and 11 rows of dots.
 const small_job = "--dpi 50 --lpi 11.3 --wall 40x6"
+
+// This has 19 lenses of 4 dots, and 19 rows of dots.
+const tiny_job = "--dpi 100 --lpi 25 --wall 20x5"
 
 fn refusal(exit_code: u8, message: Str) -> CommandResult {
   CommandResult { exit_code, stderr: "interlace: {message}\n" }
@@ -181,6 +185,78 @@ test "a job's folder has its plan and instructions" with scenarios {
   })
 }
 
+test "mounting.txt lists the views between its table and its instructions" with scenarios {
+  with_tool(() => {
+    write_file("view1.ppm", "P6\n2 1\n255\nabcdef")
+    write_file("view10.ppm", "P6 1 1 255\nghi")
+    write_file("view2.ppm", "P6\n# made by hand\n1 2\n255\njklmno")
+    expect run_command("weave view1.ppm view10.ppm view2.ppm {tiny_job} --out job")
+      == CommandResult {}
+
+    planned = run_command("plan --views 3 {tiny_job}").stdout
+    list = """
+      The views, as a visitor sees them from left to right. Check this order before printing.
+      view 1: "view1.ppm"
+      view 2: "view10.ppm"
+      view 3: "view2.ppm"
+      """
+    expect read_file("job/mounting.txt") == "{planned}\n{list}\n\n{plan.instructions(100)}"
+  })
+}
+
+// Returns what follows each view's number in job/mounting.txt.
+fn listed_views() -> List<Text> {
+  mounting = read_file("job/mounting.txt") else panic("it's missing")
+  var names = List<Text>()
+  for line in mounting.lines() {
+    if line.strip_prefix("view {names.size + 1}: ") is some(name) { names.push(name) }
+  }
+
+  names
+}
+
+type Sample = a | b | c
+type Samples = List<Sample> where 2 <= it.size <= 12
+
+test "the views are listed and woven in the order given" (given: Samples) with scenarios {
+  names = given.map(sample => sample.name)
+  with_tool(() => {
+    expect run_command("weave {names.join(" ")} --dpi 50 --lpi 4 --wall 13x2 -o job")
+      == CommandResult {}
+    expect listed_views() == names.map(name => "\"{name}\"")
+
+    views = given.map(sample => sample_views()[Int(sample)])
+    unsplit = Model { views, numerator: 25, denominator: 2, lenses: 2, height: 3 }
+    expect trimmed(print_at("job/r1c1.tif")) == List.filled_by(3, y => unsplit.row(y))
+  })
+}
+
+table OddName | typed: Str       | listed: Str {
+  accented    | "vue é.ppm"      | `"vue é.ppm"`
+  line_break  | "x\r\nview 3: y" | `"x\x0d\x0aview 3: y"`
+  separator   | "x\u{2028}y"     | `"x\xe2\x80\xa8y"`
+  quotes      | `"x"\x0a`        | `"\x22x\x22\x5cx0a"`
+}
+
+test "a view's name takes one line, and is written as in an error" with scenarios {
+  name = each(OddName.all)
+  command = "weave a {shlex.quote(name.typed)} {tiny_job} -o job"
+  with_tool(() => {
+    expect run_command(command) == refusal(1, "{name.listed}: no such file or folder")
+    write_file(name.typed, "P6 1 1 255 abc")
+    expect run_command(command) == CommandResult {}
+    expect listed_views() == [`"a"`, name.listed]
+  })
+}
+
+test "a view's path is listed whole, and as it was typed" with scenarios {
+  path = "{"./".repeat(each(1, 2, 600))}b"
+  with_tool(() => {
+    expect run_command("weave a {path} {tiny_job} -o job") == CommandResult {}
+    expect listed_views() == [`"a"`, "\"{path}\""]
+  })
+}
+
 table BadJob | arguments: Str      | exit_code: u8 | message: Str {
   crowded    | "a b c a b"         | 1             | "each of 5 views would get less than one dot per lens: there's only room for 4"
   narrow     | "a b --panels 18x1" | 1             | "a panel would have no whole lens: the wall only has 17 in all"
@@ -198,8 +274,6 @@ test "a job that's refused says why, and saves nothing" with scenarios {
     expect read_file_bytes("job/r1c1.tif") is none and read_file("job/mounting.txt") is none
   })
 }
-
-const tiny_job = "--dpi 100 --lpi 25 --wall 20x5"
 
 table Spare      | file: Str                        | wanted: Int | found: Int {
   blank_line     | "P6\n2 1\n255\n\nabcdef"         | 6           | 7

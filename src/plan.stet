@@ -1,4 +1,5 @@
-// The page that the installers work from: the job's measurements, and the mounting order.
+// The page that the installers work from: the job's measurements, and the order of its panels and
+// views.
 
 import unicode
 import ./panel_page
@@ -23,6 +24,21 @@ pub fn describe(wall: Wall) -> Text {
 
     {order_table(wall)}
     """
+}
+
+pub fn list_views(names: [Text]) -> Text {
+  var list =
+    "The views, as a visitor sees them from left to right. Check this order before printing.\n"
+  for index, name in names { list.add("view {index + 1}: {quoted(name)}\n") }
+  list
+}
+
+// Quotes a name as a file's error does. It goes a character at a time, because `quoted_line` drops
+// the end of a long path, and that's the part that tells one view from another.
+fn quoted(name: Str) -> Text {
+  var escaped = ""
+  for char in name.chars { escaped.add("{quoted_line("{char}")}".trim_chars("\"")) }
+  "\"{escaped}\""
 }
 
 pub fn instructions(dpi: Dpi) -> Text {

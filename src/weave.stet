@@ -14,9 +14,12 @@ import ./weaver { Weaver }
 
 const mounting_name = "mounting.txt"
 
-// `folder` is being saved as `out`.
-pub fn add_job(edit folder: TreeWriter, out: Path, wall: Wall, views: [Picture]) {
-  mounting = "{plan.describe(wall)}\n{plan.instructions(wall.dpi)}"
+// `folder` is being saved as `out`. `names` has each view's name as it was typed, which its Path
+// doesn't always keep.
+pub fn add_job(edit folder: TreeWriter, out: Path, wall: Wall, views: [Picture], names: [Text]) {
+  require names.size == views.size
+
+  mounting = "{plan.describe(wall)}\n{plan.list_views(names)}\n{plan.instructions(wall.dpi)}"
   panels = wall.mounting_order()
   if Draft.find(out, () => folder.add_file(mounting_name, add => add(mounting))) is some(found) {
     draft.write_together(panels.size, draft.writer_count(panels.size, views.size), step => {

@@ -60,7 +60,7 @@ test "a view that's cut short in mid-job fails the job" {
   expect file_trees.save_tree_with(
     out,
     system.TreeOptions { max_total_bytes: 1_000_000 },
-    (edit folder) => add_job(edit folder, out, wall, views),
+    (edit folder) => add_job(edit folder, out, wall, views, ["view.ppm", "view.ppm"]),
   ) fails picture.BadPicture { problem: :cut_short, .. }
   expect io.list_names(".") == ["view.ppm"]
 }
@@ -75,7 +75,7 @@ test "a view that's overwritten in mid-job fails the job" {
   expect file_trees.save_tree_with(
     "job",
     system.TreeOptions { max_total_bytes: 1_000_000 },
-    (edit folder) => add_job(edit folder, "job", wall, views),
+    (edit folder) => add_job(edit folder, "job", wall, views, ["view.ppm", "view.ppm"]),
   ) fails io.Error { reason: :changed, .. }
   expect io.list_names(".") == ["view.ppm"]
 }
