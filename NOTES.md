@@ -27,8 +27,6 @@ None.
 - A job needs at least two views, and each panel needs a whole lens and a row of dots.
 - A calibration strip counts as two views, black and white, so it's refused below two dots per lens.
 - With an even number of strips, the extra one is below the spacing that was given.
-- The strips' instructions call for a second round, with `--length` as wide as a panel and `--step` as
-  3 divided by that length.
 - Prints are uncompressed RGB TIFF. Colors are copied as they are, and there's no color profile.
 - mounting.txt has a line for each view, between its table and its instructions, and two for a file
   that's given twice. A name is whole and as it was typed. It's quoted and escaped as in the message for

@@ -11,7 +11,9 @@ pub const instructions = """
   use. Lay the lens sheet on it, with its ridges along the lines, and look with one eye
   from as far away as visitors will stand. Move your head from side to side, and find the
   strip that turns from black to white all at once. Its label is the number for --lpi.
-  To narrow it down, calibrate again around that number with a smaller --step.
+  That's only a first round. Calibrate again around that number, with --length as wide
+  as a panel and --step as 3 divided by that length. For 1200 mm panels, that's
+  --length 1200 --step 0.0025. Use the second round's label for the wall.
 
   """
 

@@ -46,6 +46,23 @@ test "calibrate saves the strips and their instructions" with scenarios {
   })
 }
 
+test "the instructions end with a second round, which can be run as they give it" with scenarios {
+  ending = """
+    strip that turns from black to white all at once. Its label is the number for --lpi.
+    That's only a first round. Calibrate again around that number, with --length as wide
+    as a panel and --step as 3 divided by that length. For 1200 mm panels, that's
+    --length 1200 --step 0.0025. Use the second round's label for the wall.
+
+    """
+  with_tool(() => {
+    // The simulated disk is in memory, and a thorough run also tries much larger numbers.
+    main_host().edit_disk(disk => { disk.free_bytes = 20_000_000 })
+    expect run_command("calibrate --dpi 100 --lpi 10.12 --length 1200 --step 0.0025 --out strips")
+      == CommandResult {}
+    expect (read_file("strips/instructions.txt") else panic("it's missing")).ends_with(ending)
+  })
+}
+
 test "a plan lists the panels in mounting order" with scenarios {
   with_tool(() => {
     expected = """
