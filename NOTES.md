@@ -8,20 +8,33 @@ None.
    lenses are too narrow to give each view a whole dot.
 2. Rounding never builds up. However far along the wall a stripe is, it starts within half a dot of
    where the exact ratio puts it.
-3. Panels are divided at the dot nearest a lens boundary, so no lens is shared by two panels.
-4. Trimmed and put side by side, the panels are the unsplit picture, dot for dot. No mark is ever
-   printed on the picture.
+3. Panels are divided at the dot nearest a lens boundary, so no lens is shared by two panels, and no
+   panel is empty. On an aimed wall that's a real lens's boundary, even where the cut crosses a stripe.
+4. Trimmed and put side by side, the panels are the unsplit picture, dot for dot. It's the same picture
+   whether or not the wall is aimed. No mark is ever printed on the picture.
 5. A calibration strip has exactly the spacing that its label would give a wall.
 6. The mounting order has every panel once, and never before the ones below it and to its left.
 7. A job's folder is complete or isn't there, and no existing file is overwritten.
 8. mounting.txt lists every view, in the order in which they were woven.
 9. A view is woven only if every byte after its header is one of its pixels, and none is missing.
+10. On an aimed wall, with each sheet bonded by its frame, a visitor at the spot sees the middle of each
+    lens's stripes, on every panel. However far along the wall, each alignment line is exactly where
+    it's given below.
 
 ## Other rules
 - Panels touch. Nothing is left out for a gap or a frame, and there's no bleed.
 - The picture has as many whole lenses as fit on the wall, so it can be up to a lens narrower.
 - Columns share those lenses as evenly as they can. A panel can be up to a lens wider or narrower than
-  its share of the wall, so order sheets by the plan's sizes.
+  its share of the wall, so order sheets by the plan's sizes. Aiming draws every cut toward the spot, so
+  the outer columns can be wider still, and can hold more real lenses than the table gives them.
+- On an aimed wall, the measured spacing is the stripes'. With depth = thickness / index, real lens
+  boundary n is at spot + (n * spacing - spot) * distance / (distance + depth). Only the cuts between
+  columns move there, and not the picture's two outer edges.
+- An aimed lens whose center is c, on a panel whose side edges have the exact middle m, has its alignment
+  line centered on c + (c - m) * depth / bench. The line has the dots whose centers are within half a
+  stripe of there, and the left one of a tie. The lines fill the frame, beyond the wall's ends too.
+- An aimed plan's "Sheet" is the real lenses per inch, and its "Walk" is spacing * distance / depth.
+  Those and the spot are rounded once, with a half going up.
 - An edge that falls exactly halfway across a dot goes to the left.
 - Lenses are upright, and a printer's dots are square.
 - A job needs at least two views, and each panel needs a whole lens and a row of dots.
@@ -43,8 +56,9 @@ None.
 - A run that's killed outright, or by a second Ctrl-C, or that can't clean up within 30 s, leaves
   .partial-tree-of-NAME beside `--out`, until the next run with that `--out`. If that has been copied
   or opened to other users, it has to be removed by hand.
-- Numbers may have six decimal places. To keep the arithmetic in range, they stop at 10,000 dpi, a
-  length of 1 km, 0.01 to 10,000 lpi, a `--pitch` of 1 m, and 1,000 strips.
+- Apart from those that aim a wall, numbers may have six decimal places. To keep the arithmetic in
+  range, they stop at 10,000 dpi, a length of 1 km, 0.01 to 10,000 lpi, a `--pitch` of 1 m, and 1,000
+  strips.
 - Memory grows with a panel's width in dots: about 36 MB for a single 100 m panel at 1440 dpi. Each
   panel that's being written needs its own.
 - Panels are written one at a time, which is slower, if `--out` has a very long name, or if a killed
