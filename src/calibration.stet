@@ -14,6 +14,7 @@ pub const instructions = """
   That's only a first round. Calibrate again around that number, with --length as wide
   as a panel and --step as 3 divided by that length. For 1200 mm panels, that's
   --length 1200 --step 0.0025. Use the second round's label for the wall.
+  Round the step to six decimals. Note how far away you stood, for --distance.
 
   """
 
