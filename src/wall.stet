@@ -1,5 +1,6 @@
 // The wall, how it's divided into panels, and the order in which they're mounted.
 
+import ./aim { Aim, ticks_per_dot }
 import ./stripes { Lens, Pitch, Stripes, is_nearest }
 import ./units { Dots, Dpi, Millimeters, whole_dots_in, whole_lenses_in }
 
@@ -62,8 +63,17 @@ pub type Wall {
   pub readonly lenses: Lens,
   pub readonly height: Dots,
   pub readonly grid: Grid,
+  pub readonly aim: Aim? = none,
 }
   claim @grid.columns <= @lenses and @grid.rows <= @height
+  claim if @aim is some(aim) { is_aimable(@stripes, @lenses, aim) }
+
+// Aiming empties no panel if a lens has two dots, and the spot is at most a lens beyond the
+// picture, as anywhere on the wall is.
+pub spec fn is_aimable(stripes: Stripes, lenses: Int, aim: Aim) -> Bool {
+  stripes.views >= 2
+    and aim.spot * stripes.pitch.lenses <= (lenses + 1) * stripes.pitch.dots * ticks_per_dot
+}
 
 // An inch is 25,400,000 of a length's units.
 pub spec fn dots_fit(dots: Int, length: Millimeters, dpi: Dpi) -> Bool {
@@ -89,7 +99,7 @@ pub fn Wall.new(stripes: Stripes, dpi: Dpi, size: WallSize, grid: Grid) -> Wall 
   }
 
   claim if succeeds {
-    result.stripes == stripes and result.dpi == dpi and result.grid == grid
+    result.stripes == stripes and result.dpi == dpi and result.grid == grid and result.aim is none
   }
 
   lenses = whole_lenses_in(size.width, stripes.pitch, dpi)
@@ -97,6 +107,16 @@ pub fn Wall.new(stripes: Stripes, dpi: Dpi, size: WallSize, grid: Grid) -> Wall 
   if lenses < grid.columns { fail TooSmall.narrow(lenses) }
   if height < grid.rows { fail TooSmall.low(height) }
   Wall { stripes, dpi, lenses, height, grid }
+}
+
+pub fn Wall.aimed(self, aim: Aim) -> Wall {
+  proved require is_aimable(@stripes, @lenses, aim)
+  claim result.aim == aim and result.dpi == @dpi and result.grid == @grid
+
+  // These are all that the unsplit picture depends on.
+  claim result.stripes == @stripes and result.lenses == @lenses and result.height == @height
+
+  Wall { ..self, aim }
 }
 
 pub fn Wall.width(self) -> Int { @stripes.pitch.lens_start(@lenses) }
@@ -116,14 +136,37 @@ fn Wall.first_lens(self, column: Size) -> Lens {
   share_start(column, @grid.columns, @lenses)
 }
 
+// Whether a column should start at `dot`, which is the one nearest to its first lens's boundary.
+// Aiming moves the cuts between columns, but not the picture's outer edges.
+spec fn Wall.is_column_start(self, column: Size, dot: Int) -> Bool {
+  require column <= @grid.columns
+
+  (pitch, lens) = (@stripes.pitch, @first_lens(column))
+  if @aim is some(aim) and 0 < column < @grid.columns {
+    aim.boundary(pitch, lens).rounds_to(dot)
+  } else {
+    is_nearest(dot, lens * pitch.dots, pitch.lenses)
+  }
+}
+
+fn Wall.column_start(self, column: Size) -> Int {
+  require column <= @grid.columns
+
+  lens = @first_lens(column)
+  if @aim is some(aim) and 0 < column < @grid.columns {
+    aim.lens_start(@stripes.pitch, lens)
+  } else {
+    @stripes.pitch.lens_start(lens)
+  }
+}
+
 pub fn Wall.panel(self, column: Size, row: Size) -> Panel {
   require column < @grid.columns, row < @grid.rows
   claim result.column == column and result.row == row
 
   // Both sides are cut at the dot that's nearest to a lens boundary.
-  spec pitch = @stripes.pitch
-  claim is_nearest(result.across.start, @first_lens(column) * pitch.dots, pitch.lenses)
-  claim is_nearest(result.across.end, @first_lens(column + 1) * pitch.dots, pitch.lenses)
+  claim @is_column_start(column, result.across.start)
+  claim @is_column_start(column + 1, result.across.end)
 
   // No panel is empty, or goes beyond the picture.
   claim 0 <= result.across.start < result.across.end <= @width()
@@ -139,7 +182,7 @@ pub fn Wall.panel(self, column: Size, row: Size) -> Panel {
     column,
     row,
     lenses: next - first,
-    across: Span { start: @stripes.pitch.lens_start(first), end: @stripes.pitch.lens_start(next) },
+    across: Span { start: @column_start(column), end: @column_start(column + 1) },
     up: Span {
       start: share_start(row, @grid.rows, @height),
       end: share_start(row + 1, @grid.rows, @height),

@@ -39,3 +39,31 @@ test "each panel is mounted once, after those below it and to its left" {
 
   expect mounted.size == columns * rows
 }
+
+// The lenses are 5/6 as wide as their stripes, which is as far as aiming can move a cut.
+fn close_up(spot: Int) -> Aim {
+  Aim { distance: 100, spot, thickness: 20, index: 1, bench: 100 }
+}
+
+test "aiming moves the cuts, but not the outer edges or the shares of lenses" {
+  // From the right edge, the seams at 13.5 and 27 dots move to 18.75 and 30.
+  panels = small_wall(4.5, 1, 3, 1).aimed(close_up(45 * ticks_per_dot)).mounting_order()
+  expect panels.map(panel => (panel.across.start, panel.across.end, panel.lenses))
+    == [(0, 19, 3), (19, 30, 3), (30, 45, 4)]
+}
+
+test "no aimed panel is empty, even with one narrow lens and the spot beyond the picture" {
+  // A lens has from two to three dots, and the wall has 30.
+  dots = each(20..=30)
+  grid = Grid { columns: 300 / dots, rows: 1 }
+  wall = Wall(Stripes(Pitch { dots, lenses: 10 }, 2), 254, WallSize { width: 3, height: 1 }, grid)
+  for spot in 0..=30 {
+    var edge = 0
+    for panel in wall.aimed(close_up(spot * ticks_per_dot)).mounting_order() {
+      expect panel.across.start == edge and panel.across.end > edge
+      edge = panel.across.end
+    }
+
+    expect edge == wall.width()
+  }
+}

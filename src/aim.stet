@@ -1,0 +1,58 @@
+// Where the real lenses go, on a wall that's aimed at one visitor.
+//
+// The stripes lie a little behind the lenses, so the spacing that's measured by eye is the
+// stripes', and the real lenses are narrower. Each one belongs on the line from the visitor's eye
+// to its own stripes. Positions are in dots from the wall's left edge, and each is rounded once.
+
+must not panic
+
+import ./fraction { Fraction, ratio, whole }
+import ./stripes { Lens, Pitch, Position }
+
+pub type Thousandths = Decimal(3)
+
+// In millimeters.
+pub type Distance = Int where 100 <= it <= 100_000, "has to be from 100 to 100000"
+pub type Thickness = Thousandths where 0.001 <= it <= 20, "has to be from 0.001 to 20"
+
+pub type RefractiveIndex = Thousandths where 1 <= it <= 2, "has to be from 1 to 2"
+
+// Half a dot is a whole number of ticks, and so is a millimeter at any resolution.
+pub const ticks_per_half_dot = 127
+pub const ticks_per_dot = 2 * ticks_per_half_dot
+pub type Ticks = Int where 0 <= it <= 1 << 38
+
+pub data Aim {
+  distance: Distance,  // from the visitor to the wall
+  spot: Ticks,         // from the wall's left edge to the visitor
+  thickness: Thickness,
+  index: RefractiveIndex,
+  bench: Distance,  // from the eye to a sheet that's being bonded
+}
+
+// How far behind the lenses the stripes seem to be, in millimeters.
+pub spec fn Aim.depth(self) -> Fraction { ratio(@thickness.units, @index.units) }
+
+// The exact left edge of a real lens. Lenses go on beyond both ends of the wall.
+pub spec fn Aim.boundary(self, pitch: Pitch, lens: Int) -> Fraction {
+  (spot, spacing) = (ratio(@spot, ticks_per_dot), ratio(pitch.dots, pitch.lenses))
+  distance = whole(@distance)
+  spot.plus(whole(lens).times(spacing).minus(spot).times(distance).over(distance.plus(@depth())))
+}
+
+// The depth is thickness / index, so these lengths are all multiplied by the index to keep them
+// whole. Only their ratios mean anything.
+pub fn Aim.eye_to_lens(self) -> i128 { @distance * @index.units }
+pub fn Aim.lens_to_print(self) -> i128 { @thickness.units }
+pub fn Aim.eye_to_print(self) -> i128 { @eye_to_lens() + @lens_to_print() }
+
+// Returns the first dot under a real lens.
+pub fn Aim.lens_start(self, pitch: Pitch, lens: Lens) -> Position {
+  claim @boundary(pitch, lens).rounds_to(result)
+
+  // The boundary is a weighted mean of where the lens's stripes start, and the spot.
+  numerator =
+    @eye_to_lens() * lens * pitch.dots * ticks_per_dot + @lens_to_print() * @spot * pitch.lenses
+  denominator = @eye_to_print() * pitch.lenses * ticks_per_dot
+  Int(numerator.div_round(denominator, :half_down) else never)
+}
