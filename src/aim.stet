@@ -7,7 +7,8 @@
 must not panic
 
 import ./fraction { Fraction, ratio, whole }
-import ./stripes { Lens, Pitch, Position }
+import ./stripes { Lens, Pitch, Position, Stripes }
+import ./units { Dots, SignedDots }
 
 pub type Thousandths = Decimal(3)
 
@@ -55,4 +56,52 @@ pub fn Aim.lens_start(self, pitch: Pitch, lens: Lens) -> Position {
     @eye_to_lens() * lens * pitch.dots * ticks_per_dot + @lens_to_print() * @spot * pitch.lenses
   denominator = @eye_to_print() * pitch.lenses * ticks_per_dot
   Int(numerator.div_round(denominator, :half_down) else never)
+}
+
+pub spec fn Aim.lens_center(self, pitch: Pitch, lens: Int) -> Fraction {
+  @boundary(pitch, lens).plus(@boundary(pitch, lens + 1)).over(whole(2))
+}
+
+// The exact center of a lens's alignment line, on the panel whose edges are `left` and `right`. An
+// eye on the bench, in front of the panel's middle, sees that point through the lens's center.
+pub spec fn Aim.line_center(self, pitch: Pitch, left: Int, right: Int, lens: Int) -> Fraction {
+  (center, middle) = (@lens_center(pitch, lens), ratio(left + right, 2))
+  center.plus(center.minus(middle).times(@depth()).over(whole(@bench)))
+}
+
+// Whether a dot's center is within half a stripe of a point. Of two dots that are just that far,
+// it's the left one.
+pub spec fn is_within_half_stripe(dot: Int, point: Fraction, stripes: Stripes) -> Bool {
+  center = ratio(2 * dot + 1, 2)
+  half_stripe = ratio(stripes.pitch.dots, 2 * stripes.views * stripes.pitch.lenses)
+  not center.is_below(point.minus(half_stripe)) and center.is_below(point.plus(half_stripe))
+}
+
+pub spec fn Aim.has_line_at(self, stripes: Stripes, left: Int, right: Int, dot: Int) -> Bool {
+  opaque
+
+  any lens: Int {
+    is_within_half_stripe(dot, @line_center(stripes.pitch, left, right, lens), stripes)
+  }
+}
+
+// Whether a dot is on an alignment line of the panel whose edges are `left` and `right`.
+pub fn Aim.is_on_line(self, stripes: Stripes, left: Dots, right: Dots, dot: SignedDots) -> Bool {
+  claim result == @has_line_at(stripes, left, right, dot)
+
+  // These lengths are in a unit that's small enough to make them all whole.
+  pitch = stripes.pitch
+  bench_to_lens: i128 = @bench * @index.units
+  bench_to_print = bench_to_lens + @lens_to_print()
+  scale = @eye_to_print() * bench_to_lens * ticks_per_half_dot
+  (half_dot, half_spacing) = (scale * pitch.lenses, scale * pitch.dots)
+
+  // The lines are evenly spaced, and lens n's is centered on origin + (2 * n + 1) * half_period.
+  half_period = @eye_to_lens() * bench_to_print * ticks_per_half_dot * pitch.dots
+  middle = (left + right) * ticks_per_half_dot
+  origin = (bench_to_print * @spot - @eye_to_print() * middle) * @lens_to_print() * pitch.lenses
+
+  from_line = (half_dot * (2 * dot + 1) - origin).floor_mod(2 * half_period) - half_period
+  half_stripes = from_line.mul_div(stripes.views, half_spacing, :floor) else never
+  -1 <= half_stripes <= 0
 }

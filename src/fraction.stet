@@ -1,5 +1,5 @@
 // Exact fractions, so that a claim can give a formula as it's written on paper. They're never
-// reduced, and none of this is built into the program.
+// reduced, their denominators have to be positive, and none of this is built into the program.
 
 pub spec data Fraction { numerator: Int, denominator: Int }
 
@@ -32,3 +32,5 @@ pub spec fn Fraction.over(self, other: Fraction) -> Fraction {
 pub spec fn Fraction.rounds_to(self, number: Int) -> Bool {
   -@denominator <= 2 * (number * @denominator - @numerator) < @denominator
 }
+
+pub spec fn Fraction.is_below(self, other: Fraction) -> Bool { @minus(other).numerator < 0 }

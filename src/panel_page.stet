@@ -42,7 +42,12 @@ pub fn lay_out(wall: Wall, panel: Panel, step: Int) -> Page {
   claim every side in result.marks[..4] {
     every x in 0..side.area.width {
       dot = panel.across.start + side.area.left + x - clear.left
-      side.inks(x) == wall.stripes.is_centered(dot, wall.stripes.pitch.lens_over(dot))
+      side.inks(x)
+        == if wall.aim is some(aim) {
+          aim.has_line_at(wall.stripes, panel.across.start, panel.across.end, dot)
+        } else {
+          wall.stripes.is_centered(dot, wall.stripes.pitch.lens_over(dot))
+        }
     }
   }
 
@@ -55,10 +60,15 @@ pub fn lay_out(wall: Wall, panel: Panel, step: Int) -> Page {
   cell = page.cell_size(wall.dpi)
   picture = picture_area(panel, wall.dpi)
 
-  // The frame's lines run down the center of each lens, so when a sheet is square on the print and
-  // in step with it, the whole frame looks black from straight ahead.
+  // One of the frame's lines is seen through the center of each lens, so when a sheet is square on
+  // the print and in step with it, the whole frame looks black.
   var marks = frame_areas(picture, cell).map(area => Mark.lines(area, x => {
-    wall.stripes.is_on_center_line(panel.across.start + x - picture.left)
+    dot = panel.across.start + x - picture.left
+    if wall.aim is some(aim) {
+      aim.is_on_line(wall.stripes, panel.across.start, panel.across.end, dot)
+    } else {
+      wall.stripes.is_on_center_line(dot)
+    }
   }))
 
   marks.append(crop_mark_areas(picture, cell).map(area => Mark.solid(area)))

@@ -1,3 +1,4 @@
+import ./aim { Aim }
 import ./font
 import ./prints { Print }
 import ./stripes { Pitch, Stripes }
@@ -57,6 +58,21 @@ test "lines of one dot keep their spacing across the wall's left edge" {
   stripes = Stripes(Pitch { dots: 12, lenses: 1 }, 12)
   wall = Wall(stripes, 50, WallSize { width: 100, height: 2 }, Grid { columns: 1, rows: 1 })
   expect sketch(wall, 0)[11][12..48] == ".....#......".repeat(3)
+}
+
+test "an aimed panel's frame has lines of its own on all four sides, and its crop marks move" {
+  stripes = Stripes(Pitch { dots: 12, lenses: 1 }, 4)
+  wall = Wall(stripes, 50, WallSize { width: 50, height: 2 }, Grid { columns: 2, rows: 1 })
+    .aimed(Aim { distance: 100, spot: 0, thickness: 20, index: 1, bench: 100 })
+
+  // The cut moves from dot 48 to 40, so the middles are at 20 and 68. Lens 0's line is then at 2 on
+  // the first panel, and at -7.6 on the second. The frames start at dots -13 and 27.
+  (column, width, period) = each((0, 40, ".###........"), (1, 56, "###........."))
+  rows = sketch(wall, column)
+  lines = period.repeat(7)[..width + 26]
+  for y in [11, 22, 28, 39] { expect rows[y][11..width + 37] == lines }
+  expect rows[25][11..23] == lines[..12] and rows[25][width + 25..width + 37] == lines[width + 14..]
+  expect rows[0].trim_chars(".") == "#{".".repeat(width)}#" and rows[0].find('#') == 23
 }
 
 test "the crop marks enclose exactly the picture" {

@@ -13,7 +13,7 @@ pub type SignedPosition = Int where -(1 << 54) <= it <= 1 << 54
 pub type Lens = Int where 0 <= it <= 1 << 32
 
 // The width of a lens: so many dots are exactly as wide as so many lenses.
-pub data Pitch { dots: Term, lenses: Term } where dots / lenses < 1 << 20
+pub data Pitch { dots: Term, lenses: Term } where dots / lenses < 1 << 20, lenses <= 10_000_000_000
 
 // Returns the first dot under a lens.
 pub fn Pitch.lens_start(self, lens: Lens) -> Position {
