@@ -8,7 +8,7 @@ must not panic
 
 import ./fraction { Fraction, ratio, whole }
 import ./stripes { Lens, Pitch, Position, Stripes }
-import ./units { Dots, SignedDots }
+import ./units { Dots, Dpi, SignedDots }
 
 pub type Thousandths = Decimal(3)
 
@@ -22,6 +22,8 @@ pub type RefractiveIndex = Thousandths where 1 <= it <= 2, "has to be from 1 to 
 pub const ticks_per_half_dot = 127
 pub const ticks_per_dot = 2 * ticks_per_half_dot
 pub type Ticks = Int where 0 <= it <= 1 << 38
+
+pub fn ticks_per_millimeter(dpi: Dpi) -> Int { 10 * dpi }
 
 pub data Aim {
   distance: Distance,  // from the visitor to the wall

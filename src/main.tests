@@ -27,6 +27,11 @@ const small_job = "--dpi 50 --lpi 11.3 --wall 40x6"
 // This has 19 lenses of 4 dots, and 19 rows of dots.
 const tiny_job = "--dpi 100 --lpi 25 --wall 20x5"
 
+const six_meter_job = "--dpi 600 --lpi 40.12 --wall 6000x2400"
+
+// No aim moves the cuts further than this one.
+const close_up = "--distance 100 --thickness 20 --index 1"
+
 fn refusal(exit_code: u8, message: Str) -> CommandResult {
   CommandResult { exit_code, stderr: "interlace: {message}\n" }
 }
@@ -123,6 +128,63 @@ test "a wrong option is named" with scenarios {
   })
 }
 
+test "any option for aiming needs both the distance and the thickness" with scenarios {
+  given = each(
+    "--distance 3000",
+    "--thickness 0.8",
+    "--index 1.56",
+    "--spot 0",
+    "--bench 1500",
+    "--distance 3000 --bench 1500",
+    "--thickness 0.8 --index 1.5 --spot 6001",
+  )
+  with_tool(() => {
+    expect run_command("plan --views 12 {six_meter_job} {given}")
+      == refusal(2, "aiming a wall needs both --distance and --thickness (see --help)")
+  })
+}
+
+table BadAim    | arguments: Str       | message: Str {
+  too_near      | "--distance 99"      | "--distance: has to be from 100 to 100000"
+  too_far       | "--distance 100001"  | "--distance: has to be from 100 to 100000"
+  not_whole     | "--distance 3000.5"  | "--distance has to be an integer"
+  too_thin      | "--thickness 0"      | "--thickness: has to be from 0.001 to 20"
+  too_thick     | "--thickness 20.001" | "--thickness: has to be from 0.001 to 20"
+  too_exact     | "--thickness 0.8001" | "--thickness has to be a number with at most 3 decimal places"
+  low_index     | "--index 0.999"      | "--index: has to be from 1 to 2"
+  high_index    | "--index 2.001"      | "--index: has to be from 1 to 2"
+  exact_index   | "--index 1.5601"     | "--index has to be a number with at most 3 decimal places"
+  left_of_wall  | "--spot -1"          | "--spot: has to be from 0 to the wall's width"
+  right_of_wall | "--spot 6001"        | "--spot: has to be from 0 to the wall's width"
+  exact_spot    | "--spot 0.5"         | "--spot has to be an integer"
+  near_bench    | "--bench 99"         | "--bench: has to be from 100 to 100000"
+  far_bench     | "--bench 100001"     | "--bench: has to be from 100 to 100000"
+}
+
+test "a wrong value for aiming is named" with scenarios {
+  bad = each(BadAim.all)
+  with_tool(() => {
+    expect run_command(
+      "plan --views 12 {six_meter_job} --distance 3000 --thickness 0.8 {bad.arguments}"
+    ) == refusal(2, "{bad.message} (see --help)")
+  })
+}
+
+test "the spot can be beyond the picture, but not beyond the wall" with scenarios {
+  with_tool(() => {
+    // These pictures are 200.15 and 199.14 mm wide.
+    for width in ["200.5", "200"] {
+      job =
+        "weave a b --dpi 100 --lpi 25 --wall {width}x5 --panels 3x1 --distance 500 --thickness 3"
+      before = files_on_disk()
+      expect run_command("{job} --spot 201 --out {width}")
+        == refusal(2, "--spot: has to be from 0 to the wall's width (see --help)")
+      expect files_on_disk() == before
+      expect run_command("{job} --spot 200 --bench 300 --out {width}") == CommandResult {}
+    }
+  })
+}
+
 test "the largest numbers don't overflow" with scenarios {
   spacing = each("--lpi 0.01", "--lpi 5000", "--pitch 1000", "--pitch 0.00508")
   with_tool(() => {
@@ -147,8 +209,9 @@ fn between_marks(edge: [u8]) -> (Int, Int) {
 
 test "however the wall is divided, its trimmed panels are the unsplit picture" with scenarios {
   (columns, rows) = each((1, 1), (3, 2), (17, 1), (1, 11))
+  aiming: Text = each("", "{close_up}", "{close_up} --spot 0", "{close_up} --spot 40 --bench 900")
   with_tool(() => {
-    expect run_command("weave a b c {small_job} --panels {columns}x{rows} -o job")
+    expect run_command("weave a b c {small_job} --panels {columns}x{rows} {aiming} -o job")
       == CommandResult {}
 
     var picture = List<List<u8>>()
@@ -284,10 +347,10 @@ table BadJob | arguments: Str      | exit_code: u8 | message: Str {
 }
 
 test "a job that's refused says why, and saves nothing" with scenarios {
-  bad = each(BadJob.all)
+  (bad, aiming) = (each(BadJob.all), each("", close_up))
   with_tool(() => {
     write_file("notes", "hello")
-    expect run_command("weave {bad.arguments} {small_job} -o job")
+    expect run_command("weave {bad.arguments} {small_job} {aiming} -o job")
       == refusal(bad.exit_code, bad.message)
     expect read_file_bytes("job/r1c1.tif") is none and read_file("job/mounting.txt") is none
   })

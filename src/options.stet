@@ -1,6 +1,7 @@
 // The command line. The comments beside the fields and cases are the text of --help.
 
 import cli
+import ./aim { Aim, Distance, RefractiveIndex, Thickness, ticks_per_half_dot, ticks_per_millimeter }
 import ./calibration { StripCount }
 import ./stripes { Stripes, TooManyViews }
 import ./units { Dpi, LensWidth, Lpi, LpiStep, Millimeters }
@@ -29,18 +30,41 @@ pub Calibrate is cli.Cli {
 }
 
 pub data Job {
-  dpi: Dpi,                                     // the printer's dots per inch
-  lpi: Lpi?,                                    // the measured spacing, in lenses per inch
-  pitch: LensWidth?,                            // or as the width of one lens, in mm
-  wall: WallSize,                               // the size of the whole wall, in mm
+  dpi: Dpi,  // the printer's dots per inch
+  lpi: Lpi?,  // the measured spacing, in lenses per inch
+  pitch: LensWidth?,  // or as the width of one lens, in mm
+  wall: WallSize,  // the size of the whole wall, in mm
   panels: Grid = Grid { columns: 1, rows: 1 },  // how many panels there are across and up
-} where (lpi is none) != (pitch is none), "give the spacing by either --lpi or --pitch"
+  distance: Distance?,  // aim the wall at a visitor this far away, in whole mm
+  thickness: Thickness?,  // the lens sheet's thickness, which aiming needs too
+  index: RefractiveIndex?,  // the sheet's refractive index (1.56 by default)
+  spot: Spot?,  // the visitor's place, from the left edge (the middle by default)
+  bench: Distance?,  // the eye's distance while a sheet is bonded (--distance by default)
+}
+  where (lpi is none) != (pitch is none), "give the spacing by either --lpi or --pitch",
+    (distance is not none and thickness is not none)
+      or (distance is none
+        and thickness is none
+        and index is none
+        and spot is none
+        and bench is none), "aiming a wall needs both --distance and --thickness",
+    if spot is some(mm) { mm * 1_000_000 <= wall.width.units },
+    "--spot: has to be from 0 to the wall's width"
+
+pub type Spot = Int where 0 <= it <= 1_000_000, "has to be from 0 to the wall's width"
+
+const default_index: RefractiveIndex = 1.56
 
 pub Job is cli.Cli {
   lpi as "--lpi LPI",
   pitch as "--pitch MM",
   wall as "--wall WIDTHxHEIGHT",
-  panels as "--panels COLUMNSxROWS"
+  panels as "--panels COLUMNSxROWS",
+  distance as "--distance MM",
+  thickness as "--thickness MM",
+  index as "--index N",
+  spot as "--spot MM",
+  bench as "--bench MM"
 }
 
 pub data Plan {
@@ -80,11 +104,39 @@ pub fn Job.lay_out(self, views: ViewCount) -> Wall {
       and not dots_fit(result.height + 1, @wall.height, @dpi)
   }
 
+  // It's aimed as it was typed, or by the defaults. A dot has 254 ticks, so an inch has 254 * dpi.
+  claim if succeeds { (result.aim is none) == (@distance is none) }
+  claim if succeeds and result.aim is some(aim) {
+    aim.distance == @distance
+      and aim.thickness == @thickness
+      and aim.index == (@index else 1.56)
+      and aim.bench == (@bench else aim.distance)
+      and if @spot is some(mm) {
+        aim.spot == mm * 10 * @dpi
+      } else {
+        2 * aim.spot == 254 * result.width()
+      }
+  }
+
   pitch = if @lpi is some(lpi) {
     units.pitch_of_lpi(lpi, @dpi)
   } else {
     units.pitch_of_width(@pitch else never, @dpi)
   }
 
-  Wall(Stripes(pitch, views), @dpi, @wall, @panels)
+  unaimed = Wall(Stripes(pitch, views), @dpi, @wall, @panels)
+  distance = @distance else return unaimed
+  spot = if @spot is some(mm) {
+    mm * ticks_per_millimeter(@dpi)
+  } else {
+    unaimed.width() * ticks_per_half_dot
+  }
+
+  unaimed.aimed(Aim {
+    distance,
+    spot,
+    thickness: @thickness else never,
+    index: @index else default_index,
+    bench: @bench else distance,
+  })
 }
