@@ -91,6 +91,125 @@ test "a plan lists the panels in mounting order" with scenarios {
   })
 }
 
+test "a wall is aimed at its middle by default" with scenarios {
+  with_tool(() => {
+    expected = """
+      Picture  5999.90 x 2399.96 mm, 141730 x 56692 dots at 600 dpi
+      Lenses   9477, each 15000/1003 (14.9551) dots wide
+      Views    12, each with 1250/1003 (1.2463) dots per lens
+      Visitor  3000.00 mm from the wall, 2999.95 mm from its left edge
+      Sheet    40.1269 lpi
+      Walk     3703.64 mm shows every view once
+
+      Mount the panels in this order. Lengths are in mm, after trimming. Measure each
+      position from the wall's bottom left corner, and not from the panel before it.
+
+      step  panel     left   bottom    width   height  lenses
+         1  r1c1      0.00     0.00  1200.02  1199.98    1895
+         2  r1c2   1200.02     0.00  1199.52  1199.98    1895
+         3  r1c3   2399.54     0.00  1200.15  1199.98    1896
+         4  r1c4   3599.69     0.00  1199.56  1199.98    1895
+         5  r1c5   4799.25     0.00  1200.66  1199.98    1896
+         6  r2c1      0.00  1199.98  1200.02  1199.98    1895
+         7  r2c2   1200.02  1199.98  1199.52  1199.98    1895
+         8  r2c3   2399.54  1199.98  1200.15  1199.98    1896
+         9  r2c4   3599.69  1199.98  1199.56  1199.98    1895
+        10  r2c5   4799.25  1199.98  1200.66  1199.98    1896
+
+      """
+    job = "plan --views 12 --dpi 600 --lpi 40.12 --wall 6000x2400 --panels 5x2"
+    expect run_command("{job} --distance 3000 --thickness 0.8")
+      == CommandResult { stdout: expected }
+  })
+}
+
+test "an aimed cut that's halfway across a dot goes left" with scenarios {
+  with_tool(() => {
+    expected = """
+      Picture  8.10 x 5.00 mm, 81 x 50 dots at 254 dpi
+      Lenses   9, each 9 dots wide
+      Views    3, each with 3 dots per lens
+      Visitor  100.00 mm from the wall, 0.00 mm from its left edge
+      Sheet    33.8667 lpi
+      Walk     4.50 mm shows every view once
+
+      Mount the panels in this order. Lengths are in mm, after trimming. Measure each
+      position from the wall's bottom left corner, and not from the panel before it.
+
+      step  panel  left  bottom  width  height  lenses
+         1  r1c1   0.00    0.00   2.20    5.00       3
+         2  r1c2   2.20    0.00   2.30    5.00       3
+         3  r1c3   4.50    0.00   3.60    5.00       3
+
+      """
+    job = "plan --views 3 --dpi 254 --pitch 0.9 --wall 8.1x5 --panels 3x1"
+    expect run_command("{job} --distance 100 --thickness 20 --index 1 --spot 0 --bench 250")
+      == CommandResult { stdout: expected }
+  })
+}
+
+test "a wall can be aimed from its right edge" with scenarios {
+  with_tool(() => {
+    expected = """
+      Picture  2999.74 x 1000.00 mm, 70860 x 23622 dots at 600 dpi
+      Lenses   2362, each 30 dots wide
+      Views    30, each with 1 dots per lens
+      Visitor  2000.00 mm from the wall, 3000.00 mm from its left edge
+      Sheet    20.0221 lpi
+      Walk     1146.85 mm shows every view once
+
+      Mount the panels in this order. Lengths are in mm, after trimming. Measure each
+      position from the wall's bottom left corner, and not from the panel before it.
+
+      step  panel     left  bottom    width   height  lenses
+         1  r1c1      0.00    0.00  1001.69  1000.00     787
+         2  r1c2   1001.69    0.00   998.39  1000.00     787
+         3  r1c3   2000.08    0.00   999.66  1000.00     788
+
+      """
+    job = "plan --views 30 --dpi 600 --lpi 20 --wall 3000x1000 --panels 3x1"
+    expect run_command("{job} --distance 2000 --thickness 3.3 --index 1.49 --spot 3000")
+      == CommandResult { stdout: expected }
+  })
+}
+
+test "an aimed plan is exact along a kilometer" with scenarios {
+  with_tool(() => {
+    expected = """
+      Picture  999999.99 x 1000.00 mm, 392637793 x 392637 dots at 9973 dpi
+      Lenses   157528919, each 9973000000/4001234567 (2.4925) dots wide
+      Views    2, each with 4986500000/4001234567 (1.2462) dots per lens
+      Visitor  99991.00 mm from the wall, 7.00 mm from its left edge
+      Sheet    4001.6349 lpi
+      Walk     63.45 mm shows every view once
+
+      Mount the panels in this order. Lengths are in mm, after trimming. Measure each
+      position from the wall's bottom left corner, and not from the panel before it.
+
+      step  panel       left  bottom      width   height    lenses
+         1  r1c1        0.00    0.00  333299.98  1000.00  52509639
+         2  r1c2   333299.98    0.00  333299.99  1000.00  52509640
+         3  r1c3   666599.97    0.00  333400.02  1000.00  52509640
+
+      """
+    job = "plan --views 2 --dpi 9973 --lpi 4001.234567 --wall 1000000x1000 --panels 3x1"
+    expect run_command("{job} --distance 99991 --thickness 19.997 --index 1.999 --spot 7")
+      == CommandResult { stdout: expected }
+  })
+}
+
+test "an aimed plan's figures round a half up" with scenarios {
+  with_tool(() => {
+    // The picture's middle is at 0.625 mm, and the walk is 3.125 mm.
+    lengths = run_command("plan --views 2 --dpi 508 --pitch 0.625 --wall 1.25x1 {close_up}").stdout
+    expect lengths.contains(" 0.63 mm from its left edge") and lengths.contains("Walk     3.13 mm")
+
+    // The sheet has 10.00005 lenses to the inch.
+    job = "plan --views 2 --dpi 100 --lpi 10 --wall 9x9 --distance 200 --thickness 0.001 --index 1"
+    expect run_command(job).stdout.contains("Sheet    10.0001 lpi")
+  })
+}
+
 test "a spacing means the same in either unit" with scenarios {
   with_tool(() => {
     by_lpi = run_command("plan --views 4 --dpi 600 --wall 900x600 --lpi 40")
@@ -187,8 +306,14 @@ test "the spot can be beyond the picture, but not beyond the wall" with scenario
 
 test "the largest numbers don't overflow" with scenarios {
   spacing = each("--lpi 0.01", "--lpi 5000", "--pitch 1000", "--pitch 0.00508")
+  aiming = each(
+    "",
+    close_up,
+    "--distance 100000 --thickness 0.001 --index 2 --spot 0",
+    "--distance 100000 --thickness 20 --index 2 --spot 1000000",
+  )
   with_tool(() => {
-    job = "plan --dpi 10000 --wall 1000000x1000000 --panels 3x3 {spacing}"
+    job = "plan --dpi 10000 --wall 1000000x1000000 --panels 3x3 {spacing} {aiming}"
     expect run_command("{job} --views 2").exit_code == 0
     expect run_command("{job} --views {Int.max_value()}").exit_code == 1
   })
@@ -266,6 +391,30 @@ test "a job's folder has its plan and instructions" with scenarios {
   })
 }
 
+test "only an aimed job's instructions say where to put the eye" with scenarios {
+  (option, bench) = each(("--bench 1500", 1500), ("", 3000))
+  unaimed = """
+    2. Lay the lens sheet over the picture and its frame of lines. Turn and slide it until
+       the whole frame looks black from straight ahead, and then bond it.
+    3. Copy
+    """
+  aimed = """
+    2. Lay the lens sheet over the picture and its frame of lines. With one eye {bench} mm
+       straight in front of the picture's middle, turn and slide the sheet until the
+       whole frame looks black, and then bond it.
+    3. Copy
+    """
+  expect plan.instructions(50, none).contains(unaimed)
+  with_tool(() => {
+    job = "{small_job} --panels 2x2 --distance 3000 --thickness 0.8 {option}"
+    expect run_command("weave a b c {job} -o job") == CommandResult {}
+    planned = run_command("plan --views 3 {job}").stdout
+    mounting = read_file("job/mounting.txt") else panic("it's missing")
+    expect planned.contains("Visitor  3000.00 mm") and mounting.starts_with(planned)
+    expect mounting.ends_with(plan.instructions(50, none).replace(unaimed, aimed))
+  })
+}
+
 test "mounting.txt lists the views between its table and its instructions" with scenarios {
   with_tool(() => {
     write_file("view1.ppm", "P6\n2 1\n255\nabcdef")
@@ -281,7 +430,7 @@ test "mounting.txt lists the views between its table and its instructions" with 
       view 2: "view10.ppm"
       view 3: "view2.ppm"
       """
-    expect read_file("job/mounting.txt") == "{planned}\n{list}\n\n{plan.instructions(100)}"
+    expect read_file("job/mounting.txt") == "{planned}\n{list}\n\n{plan.instructions(100, none)}"
   })
 }
 

@@ -2,28 +2,54 @@
 // views.
 
 import unicode
+import ./aim { Aim, Distance, ticks_per_millimeter }
 import ./panel_page
 import ./stripes { Pitch }
-import ./units { Dpi, millimeters }
+import ./units { Dpi, RoundedMillimeters, millimeters }
 import ./wall { Panel, Wall }
 
 type RoundedDots = Decimal(4)
+type RoundedLpi = Decimal(4)
 
 // Such as "r1c3", for the third panel in the bottom row.
 pub fn panel_name(panel: Panel) -> Text { "r{panel.row + 1}c{panel.column + 1}" }
 
 pub fn describe(wall: Wall) -> Text {
   (width, height, dpi) = (wall.width(), wall.height, wall.dpi)
+  aiming = if wall.aim is some(aim) { describe_aim(aim, wall.stripes.pitch, dpi) } else { "" }
   """
     Picture  {millimeters(width, dpi)} x {millimeters(height, dpi)} mm, {width} x {height} dots at {dpi} dpi
     Lenses   {wall.lenses}, each {dots_text(wall.stripes.pitch, 1)} dots wide
     Views    {wall.stripes.views}, each with {dots_text(wall.stripes.pitch, wall.stripes.views)} dots per lens
-
+    {aiming}
     Mount the panels in this order. Lengths are in mm, after trimming. Measure each
     position from the wall's bottom left corner, and not from the panel before it.
 
     {order_table(wall)}
     """
+}
+
+fn describe_aim(aim: Aim, pitch: Pitch, dpi: Dpi) -> Text {
+  spot = rounded<RoundedMillimeters>(aim.spot, ticks_per_millimeter(dpi))
+  lpi = rounded<RoundedLpi>(aim.eye_to_print() * dpi * pitch.lenses, aim.eye_to_lens() * pitch.dots)
+
+  // An inch is 254/10 mm.
+  walk = rounded<RoundedMillimeters>(
+    aim.eye_to_lens() * pitch.dots * 254,
+    aim.lens_to_print() * pitch.lenses * dpi * 10,
+  )
+  """
+    Visitor  {aim.distance}.00 mm from the wall, {spot} mm from its left edge
+    Sheet    {lpi} lpi
+    Walk     {walk} mm shows every view once
+
+    """
+}
+
+fn rounded<D: Decimal>(numerator: i128, denominator: i128) -> D {
+  scaled =
+    numerator.mul_div(10.pow(D.places), denominator, :half_up) else panic("no figure is over 10^12")
+  D.units(Int(scaled))
 }
 
 pub fn list_views(names: [Text]) -> Text {
@@ -41,17 +67,31 @@ fn quoted(name: Str) -> Text {
   "\"{escaped}\""
 }
 
-pub fn instructions(dpi: Dpi) -> Text {
+pub fn instructions(dpi: Dpi, aim: Aim?) -> Text {
   margin = panel_page.margin(dpi)
   """
     1. Print each panel at its actual size, with no scaling or smoothing. Its picture has
        a margin of {millimeters(margin, dpi)} mm ({margin} dots), where the marks are.
-    2. Lay the lens sheet over the picture and its frame of lines. Turn and slide it until
-       the whole frame looks black from straight ahead, and then bond it.
+    {bonding_instruction(aim?.bench)}
     3. Copy the label to the back. It has the panel's name and step, and its arrow points up.
     4. Trim along the inner edges of the crop marks, and mount the panels with no gaps.
 
     """
+}
+
+fn bonding_instruction(bench: Distance?) -> Text {
+  if bench is some(mm) {
+    """
+      2. Lay the lens sheet over the picture and its frame of lines. With one eye {mm} mm
+         straight in front of the picture's middle, turn and slide the sheet until the
+         whole frame looks black, and then bond it.
+      """
+  } else {
+    """
+      2. Lay the lens sheet over the picture and its frame of lines. Turn and slide it until
+         the whole frame looks black from straight ahead, and then bond it.
+      """
+  }
 }
 
 // One of `shares` equal parts of a lens, as an exact fraction and then roughly.
@@ -59,9 +99,7 @@ fn dots_text(pitch: Pitch, shares: Int) -> Text {
   divisor = pitch.dots.gcd(pitch.lenses * shares)
   (numerator, denominator) = (pitch.dots / divisor, pitch.lenses * shares / divisor)
   if denominator == 1 { return "{numerator}" }
-  rounded = RoundedDots.from_ratio(numerator, denominator, :half_up)
-    else panic("a lens has no more than about a million dots")
-  "{numerator}/{denominator} ({rounded})"
+  "{numerator}/{denominator} ({rounded<RoundedDots>(numerator, denominator)})"
 }
 
 fn order_table(wall: Wall) -> Text {

@@ -19,7 +19,8 @@ const mounting_name = "mounting.txt"
 pub fn add_job(edit folder: TreeWriter, out: Path, wall: Wall, views: [Picture], names: [Text]) {
   require names.size == views.size
 
-  mounting = "{plan.describe(wall)}\n{plan.list_views(names)}\n{plan.instructions(wall.dpi)}"
+  instructions = plan.instructions(wall.dpi, wall.aim)
+  mounting = "{plan.describe(wall)}\n{plan.list_views(names)}\n{instructions}"
   panels = wall.mounting_order()
   if Draft.find(out, () => folder.add_file(mounting_name, add => add(mounting))) is some(found) {
     draft.write_together(panels.size, draft.writer_count(panels.size, views.size), step => {
