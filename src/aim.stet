@@ -79,31 +79,48 @@ pub spec fn is_within_half_stripe(dot: Int, point: Fraction, stripes: Stripes) -
   not center.is_below(point.minus(half_stripe)) and center.is_below(point.plus(half_stripe))
 }
 
+// Any lens at all. An `any` over Int would stop at 64 bits.
+spec data AnyLens { number: Int }
+
 pub spec fn Aim.has_line_at(self, stripes: Stripes, left: Int, right: Int, dot: Int) -> Bool {
   opaque
 
-  any lens: Int {
-    is_within_half_stripe(dot, @line_center(stripes.pitch, left, right, lens), stripes)
+  any lens: AnyLens {
+    is_within_half_stripe(dot, @line_center(stripes.pitch, left, right, lens.number), stripes)
   }
 }
 
-// Whether a dot is on an alignment line of the panel whose edges are `left` and `right`.
-pub fn Aim.is_on_line(self, stripes: Stripes, left: Dots, right: Dots, dot: SignedDots) -> Bool {
-  claim result == @has_line_at(stripes, left, right, dot)
+// Evenly spaced lines, of which line n begins at start + n * period. The lengths are in a unit
+// that's small enough to make them all whole.
+pub type Lines { half_dot: i128, start: i128, period: i128, width: i128 }
+  where 0 < half_dot <= 3 << 94, -(1 << 120) <= start <= 1 << 120, period > 0
 
-  // These lengths are in a unit that's small enough to make them all whole.
+pub fn Lines.has(self, dot: SignedDots) -> Bool {
+  (@half_dot * (2 * dot + 1) - @start).floor_mod(@period) < @width
+}
+
+// Returns the alignment lines of the panel whose edges are `left` and `right`.
+pub fn Aim.lines(self, stripes: Stripes, left: Dots, right: Dots) -> Lines {
+  claim every dot: SignedDots { result.has(dot) == @has_line_at(stripes, left, right, dot) }
+
   pitch = stripes.pitch
   bench_to_lens: i128 = @bench * @index.units
   bench_to_print = bench_to_lens + @lens_to_print()
   scale = @eye_to_print() * bench_to_lens * ticks_per_half_dot
-  (half_dot, half_spacing) = (scale * pitch.lenses, scale * pitch.dots)
 
-  // The lines are evenly spaced, and lens n's is centered on origin + (2 * n + 1) * half_period.
+  // This is `line_center` for lens 0, multiplied out.
   half_period = @eye_to_lens() * bench_to_print * ticks_per_half_dot * pitch.dots
   middle = (left + right) * ticks_per_half_dot
-  origin = (bench_to_print * @spot - @eye_to_print() * middle) * @lens_to_print() * pitch.lenses
+  center = half_period
+    + (bench_to_print * @spot - @eye_to_print() * middle) * @lens_to_print() * pitch.lenses
 
-  from_line = (half_dot * (2 * dot + 1) - origin).floor_mod(2 * half_period) - half_period
-  half_stripes = from_line.mul_div(stripes.views, half_spacing, :floor) else never
-  -1 <= half_stripes <= 0
+  // Half a stripe needn't be whole, but a dot's center is, so rounding these changes no dot.
+  before = scale * pitch.dots / stripes.views
+  after = (scale * pitch.dots).div_round(stripes.views, :ceiling) else never
+  Lines {
+    half_dot: scale * pitch.lenses,
+    start: center - before,
+    period: 2 * half_period,
+    width: before + after,
+  }
 }

@@ -21,26 +21,25 @@ test "a higher index makes a sheet seem thinner" {
 }
 
 // Draws the dots from -12 to 23, for a panel from 0 to `right`. A stripe is three dots wide.
-fn lines(aim: Aim, right: Dots) -> Text {
-  stripes = Stripes(Pitch { dots: 12, lenses: 1 }, 4)
-  List
-    .filled_by(36, x => if aim.is_on_line(stripes, 0, right, x - 12) { "#" } else { "." })
-    .join("")
+fn sketch(aim: Aim, right: Dots) -> Text {
+  lines = aim.lines(Stripes(Pitch { dots: 12, lenses: 1 }, 4), 0, right)
+  List.filled_by(36, x => if lines.has(x - 12) { "#" } else { "." }).join("")
 }
 
 test "if the bench is where the visitor stands, the lines are in the middle of the stripes" {
   // Dots 4 and 7 are each just half a stripe from there.
-  expect lines(close_up(10), 20) == "....###.....".repeat(3)
-  expect lines(Aim { ..close_up(0), spot: 21 * ticks_per_half_dot }, 21) == "....###.....".repeat(3)
+  expect sketch(close_up(10), 20) == "....###.....".repeat(3)
+  expect sketch(Aim { ..close_up(0), spot: 21 * ticks_per_half_dot }, 21)
+    == "....###.....".repeat(3)
 }
 
 test "the lines move toward the spot, by a fifth of its distance from the panel's middle" {
-  expect lines(close_up(0), 20) == "..###.......".repeat(3)
-  expect lines(close_up(30), 20) == "........###.".repeat(3)
-  expect lines(close_up(10), 19) == ".....###....".repeat(3)
+  expect sketch(close_up(0), 20) == "..###.......".repeat(3)
+  expect sketch(close_up(30), 20) == "........###.".repeat(3)
+  expect sketch(close_up(10), 19) == ".....###....".repeat(3)
 }
 
 test "from a farther bench, the lines are closer together" {
   // The lenses' centers are at -5, 5, 15 and 25, and their lines' at -6.5, 4.5, 15.5 and 26.5.
-  expect lines(Aim { ..close_up(0), bench: 200 }, 20) == "....###........###........###......."
+  expect sketch(Aim { ..close_up(0), bench: 200 }, 20) == "....###........###........###......."
 }

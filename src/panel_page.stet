@@ -62,13 +62,10 @@ pub fn lay_out(wall: Wall, panel: Panel, step: Int) -> Page {
 
   // One of the frame's lines is seen through the center of each lens, so when a sheet is square on
   // the print and in step with it, the whole frame looks black.
+  aimed_lines = wall.aim.map(aim => aim.lines(wall.stripes, panel.across.start, panel.across.end))
   var marks = frame_areas(picture, cell).map(area => Mark.lines(area, x => {
     dot = panel.across.start + x - picture.left
-    if wall.aim is some(aim) {
-      aim.is_on_line(wall.stripes, panel.across.start, panel.across.end, dot)
-    } else {
-      wall.stripes.is_on_center_line(dot)
-    }
+    if aimed_lines is some(lines) { lines.has(dot) } else { wall.stripes.is_on_center_line(dot) }
   }))
 
   marks.append(crop_mark_areas(picture, cell).map(area => Mark.solid(area)))
