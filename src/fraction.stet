@@ -34,3 +34,7 @@ pub spec fn Fraction.rounds_to(self, number: Int) -> Bool {
 }
 
 pub spec fn Fraction.is_below(self, other: Fraction) -> Bool { @minus(other).numerator < 0 }
+
+pub spec fn Fraction.equals(self, other: Fraction) -> Bool {
+  @denominator > 0 and other.denominator > 0 and @minus(other).numerator == 0
+}

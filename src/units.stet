@@ -22,7 +22,6 @@ pub type Lpi = Exact where 0.01 <= it <= 10_000, "has to be from 0.01 to 10000"
 pub type LpiStep = Exact where 0 < it <= 10_000, "has to be above 0, and at most 10000"
 
 pub type Dots = Int where 0 <= it <= 1 << 30
-pub type SignedDots = Int where -(1 << 30) <= it <= 1 << 30
 
 pub fn read_millimeters(text: Str) -> Millimeters? { Millimeters.of(try Exact.read(text)) }
 

@@ -1,7 +1,8 @@
 // The unsplit picture, as the claims define it. Nothing here knows about panels.
 
+import ./aim { Aim }
 import ./picture { Picture }
-import ./wall { Wall }
+import ./wall { Wall, is_aimable }
 
 // What each view's file holds.
 pub type Files = List<List<u8>>
@@ -34,6 +35,22 @@ pub spec fn color_at(
   column = center_pixel(wall.stripes.lens_at(x), wall.lenses, header.dimensions.width)
   row = center_pixel(y, wall.height, header.dimensions.height)
   files[view].get(header.offset_of(row, column) + color)
+}
+
+pub proof fn aiming_keeps_the_picture(
+  wall: Wall,
+  aim: Aim,
+  views: [Picture],
+  files: Files,
+  x: Int,
+  y: Int,
+  color: Int,
+) {
+  require is_aimable(wall.stripes, wall.lenses, aim)
+
+  spec aimed = wall.aimed(aim)
+  claim aimed.width() == wall.width() and aimed.height == wall.height
+  claim color_at(aimed, views, files, x, y, color) == color_at(wall, views, files, x, y, color)
 }
 
 // Whether `dots` are those of row `y`, from the dot `left` on.

@@ -1,6 +1,6 @@
 // The wall, how it's divided into panels, and the order in which they're mounted.
 
-import ./aim { Aim, ticks_per_dot }
+import ./aim { Aim, lens_starts_in_the_picture, lenses_start_apart, ticks_per_dot }
 import ./stripes { Lens, Pitch, Stripes, is_nearest }
 import ./units { Dots, Dpi, Millimeters, whole_dots_in, whole_lenses_in }
 
@@ -160,6 +160,23 @@ fn Wall.column_start(self, column: Size) -> Int {
   }
 }
 
+proof fn no_column_is_empty(wall: Wall, column: Size) {
+  require column < wall.grid.columns
+  claim 0 <= wall.column_start(column) < wall.column_start(column + 1) <= wall.width()
+
+  (first, next) = (wall.first_lens(column), wall.first_lens(column + 1))
+  prove first < next <= wall.lenses
+  prove (next == wall.lenses) == (column + 1 == wall.grid.columns)
+  prove if column == 0 { wall.column_start(column) == 0 }
+  if wall.aim is some(aim) {
+    pitch = wall.stripes.pitch
+    prove pitch.dots >= 2 * pitch.lenses
+    lenses_start_apart(aim, pitch, first, next)
+    lens_starts_in_the_picture(aim, pitch, first, wall.lenses)
+    if next < wall.lenses { lens_starts_in_the_picture(aim, pitch, next, wall.lenses) }
+  }
+}
+
 pub fn Wall.panel(self, column: Size, row: Size) -> Panel {
   require column < @grid.columns, row < @grid.rows
   claim result.column == column and result.row == row
@@ -177,6 +194,7 @@ pub fn Wall.panel(self, column: Size, row: Size) -> Panel {
   claim (result.lenses - 1) * @grid.columns < @lenses < (result.lenses + 1) * @grid.columns
   claim (result.up.size() - 1) * @grid.rows < @height < (result.up.size() + 1) * @grid.rows
 
+  proof no_column_is_empty(self, column)
   (first, next) = (@first_lens(column), @first_lens(column + 1))
   Panel {
     column,
