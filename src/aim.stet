@@ -59,9 +59,7 @@ pub fn Aim.lens_start(self, pitch: Pitch, lens: Lens) -> Position {
   numerator =
     @eye_to_lens() * lens * pitch.dots * ticks_per_dot + @lens_to_print() * @spot * pitch.lenses
   denominator = @eye_to_print() * pitch.lenses * ticks_per_dot
-  proof product_grows(lens, pitch.dots, 1 << 32, pitch.lenses << 20)
   prove lens * pitch.dots <= pitch.lenses * (1 << 52)
-  prove numerator <= denominator * (1 << 52)
   Int(numerator.div_round(denominator, :half_down) else never)
 }
 

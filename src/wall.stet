@@ -165,11 +165,11 @@ proof fn no_column_is_empty(wall: Wall, column: Size) {
   claim 0 <= wall.column_start(column) < wall.column_start(column + 1) <= wall.width()
 
   (first, next) = (wall.first_lens(column), wall.first_lens(column + 1))
-  prove first < next <= wall.lenses
-  prove (next == wall.lenses) == (column + 1 == wall.grid.columns)
   prove if column == 0 { wall.column_start(column) == 0 }
   if wall.aim is some(aim) {
     pitch = wall.stripes.pitch
+
+    // Each of at least two views has a dot.
     prove pitch.dots >= 2 * pitch.lenses
     lenses_start_apart(aim, pitch, first, next)
     lens_starts_in_the_picture(aim, pitch, first, wall.lenses)

@@ -29,7 +29,6 @@ pub proof fn lens_starts_in_the_picture(aim: Aim, pitch: Pitch, lens: Lens, lens
   width = pitch.lens_start(lenses)
   mul_monotonic(lens + 1, lenses, near * pitch.dots)
   mul_monotonic(aim.spot * pitch.lenses, (lenses + 1) * pitch.dots * ticks_per_dot, thickness)
-  mul_monotonic(2 * lenses * pitch.dots, (2 * width + 1) * pitch.lenses, near + thickness)
   mul_monotonic(2 * pitch.lenses, pitch.dots, near - thickness)
   mul_monotonic(5 * thickness, near, pitch.lenses)
   scaling_keeps_order(aim.lens_start(pitch, lens), width, denominator)
@@ -54,13 +53,11 @@ proof fn half_stripe_in_units(
 
   exact = ((2 * dot + 1) * point.denominator - 2 * point.numerator) * views * lenses
   multiply_both_sides(point.numerator * 2 * scale * lenses, center * point.denominator, views)
+
+  // The two ways to measure the dot's distance differ only by positive factors.
   prove exact * scale == offset * views * point.denominator
   prove is_within_half_stripe(dot, point, stripes)
     == (-dots * point.denominator <= exact < dots * point.denominator)
-  scaling_keeps_order(exact, dots * point.denominator, scale)
-  scaling_keeps_order(exact, -dots * point.denominator, scale)
-  scaling_keeps_order(offset * views, scale * dots, point.denominator)
-  scaling_keeps_order(offset * views, -scale * dots, point.denominator)
 }
 
 // Whether line number `line` has a dot's center.
@@ -102,10 +99,6 @@ spec fn Aim.line_in_units(self, pitch: Pitch, left: Int, right: Int, lens: Int) 
 proof fn equal_fractions(a: Fraction, b: Fraction, c: Fraction) {
   require a.equals(b), b.equals(c)
   claim a.equals(c)
-
-  multiply_both_sides(a.numerator * b.denominator, b.numerator * a.denominator, c.denominator)
-  multiply_both_sides(b.numerator * c.denominator, c.numerator * b.denominator, a.denominator)
-  scaling_keeps_order(a.numerator * c.denominator, c.numerator * a.denominator, b.denominator)
 }
 
 proof fn midpoint_multiplied_out(a: Fraction, b: Fraction, middle: Fraction, half: Int) {
@@ -117,11 +110,6 @@ proof fn midpoint_multiplied_out(a: Fraction, b: Fraction, middle: Fraction, hal
     a.numerator * middle.denominator,
     (middle.numerator - half) * a.denominator,
     b.denominator,
-  )
-  multiply_both_sides(
-    b.numerator * middle.denominator,
-    (middle.numerator + half) * b.denominator,
-    a.denominator,
   )
 }
 
@@ -201,12 +189,10 @@ proof fn line_is_exact(
 
   center = aim.line_in_units(stripes.pitch, left, right, lens)
   first = aim.line_in_units(stripes.pitch, left, right, 0)
-  multiply_both_sides(lines.period, aim.line_in_units(stripes.pitch, left, right, 1) - first, lens)
   prove center == first + lens * lines.period
   line_multiplied_out(aim, stripes.pitch, left, right, lens)
   half_stripe_in_units(dot, line, stripes, center, aim.scale())
   offset = aim.scale() * stripes.pitch.lenses * (2 * dot + 1) - center
-  multiply_both_sides(lines.half_dot, aim.scale() * stripes.pitch.lenses, dot)
   before = first - lines.start
   rounding_changes_no_dot(
     offset,
