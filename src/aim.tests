@@ -43,3 +43,13 @@ test "from a farther bench, the lines are closer together" {
   // The lenses' centers are at -5, 5, 15 and 25, and their lines' at -6.5, 4.5, 15.5 and 26.5.
   expect sketch(Aim { ..close_up(0), bench: 200 }, 20) == "....###........###........###......."
 }
+
+test "the lines are exact at the end of a kilometer, with numbers that are near their limits" {
+  aim = Aim { distance: 99_991, spot: 700_000, thickness: 19.997, index: 1.999, bench: 99_989 }
+  stripes = Stripes(Pitch { dots: 10_000_000_000, lenses: 4_001_234_567 }, 2)
+  lines = aim.lines(stripes, 262_000_000, 393_700_785)
+
+  // These were worked out with Python's fractions. The print would be terabytes.
+  expect List.filled_by(80, x => if lines.has(393_700_745 + x) { "#" } else { "." }).join("")
+    == ".##.#.##.#.##.#.##.#.##.#.##.#.##.#.##.#.##.#.##.#.##.#.##.#.##.#.##.#.##.#.##.#"
+}
