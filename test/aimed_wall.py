@@ -86,8 +86,11 @@ def check(views, dpi, lpi, width, columns, **aim):
         first, last = lenses * column // columns, lenses * (column + 1) // columns
         assert column == 0 or panel.left == nearest_dot(boundary(first)), f"cut {column} is wrong"
 
-        # No frame here reaches 100 lenses beyond its column.
-        inked = {dot for lens in range(first - 100, last + 100) for dot in line(lens, panel)}
+        while line(first, panel).start > panel.frame_start:
+            first -= 1
+        while line(last, panel).start < panel.frame_start + len(panel.frame):
+            last += 1
+        inked = {dot for lens in range(first, last) for dot in line(lens, panel)}
         for dot, color in enumerate(panel.frame, panel.frame_start):
             assert color == (0 if dot in inked else 255), f"frame {column} is wrong at dot {dot}"
 
