@@ -11,7 +11,7 @@ None.
 3. Panels are divided at the dot nearest a lens boundary, so no lens is shared by two panels, and no
    panel is empty. On an aimed wall that's a real lens's boundary, even where the cut crosses a stripe.
 4. Trimmed and put side by side, the panels are the unsplit picture, dot for dot. It's the same picture
-   whether or not the wall is aimed. No mark is ever printed on the picture.
+   whether or not the wall is aimed or has a bleed. No mark is ever printed on the picture or its bleed.
 5. A calibration strip has exactly the spacing that its label would give a wall.
 6. The mounting order has every panel once, and never before the ones below it and to its left.
 7. A job's folder is complete or isn't there, and no existing file is overwritten.
@@ -20,9 +20,13 @@ None.
 10. On an aimed wall, with each sheet bonded by its frame, a visitor at the spot sees the middle of each
     lens's stripes, on every panel. However far along the wall, each alignment line is exactly where
     it's given below.
+11. Every dot of bleed is the dot that the unsplit picture has at that place on the wall.
+12. Without `--bleed`, or with 0, the plan and every file have no trace of the option, byte for byte.
 
 ## Other rules
-- Panels touch. Nothing is left out for a gap or a frame, and there's no bleed.
+- Panels touch. Nothing is left out for a gap or a frame.
+- A print grows by the bleed that it has on each side. The margin that mounting.txt gives starts where the
+  bleed ends, so the frame, the crop marks and the label move out. Crop marks stay in line with the cuts.
 - The picture has as many whole lenses as fit on the wall, so it can be up to a lens narrower.
 - Columns share those lenses as evenly as they can. A panel can be up to a lens wider or narrower than
   its share of the wall, so order sheets by the plan's sizes. Aiming draws every cut toward the spot, so
@@ -33,6 +37,7 @@ None.
 - An aimed lens whose center is c, on a panel whose side edges have the exact middle m, has its alignment
   line centered on c + (c - m) * depth / bench. The line has the dots whose centers are within half a
   stripe of there, and the left one of a tie. The lines fill the frame, beyond the wall's ends too.
+  The side edges are the cuts, so m, which mounting.txt calls the picture's middle, leaves out any bleed.
 - An aimed plan's "Sheet" is the real lenses per inch, and its "Walk" is spacing * distance / depth.
   Those and the spot are rounded once, with a half going up.
 - An edge that falls exactly halfway across a dot goes to the left.
