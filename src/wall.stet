@@ -42,9 +42,28 @@ pub data Span { start: Int, end: Int }
 
 pub fn Span.size(self) -> Int { @end - @start }
 
+// Goes on for `dots` past both ends, but no further than 0 and `limit`.
+fn Span.grown(self, dots: Dots, limit: Int) -> Span {
+  Span { start: max(@start - dots, 0), end: min(@end + dots, limit) }
+}
+
 // A panel's column counts from the left and its row from the floor, as installers count them. So do
 // its dots: `across` starts at the wall's left edge, and `up` at its bottom edge.
-pub data Panel { column: Size, row: Size, lenses: Int, across: Span, up: Span }
+pub data Panel {
+  column: Size,
+  row: Size,
+  lenses: Int,
+
+  // The dots between its cuts.
+  across: Span,
+  up: Span,
+
+  // Those, and its bleed.
+  printed_across: Span,
+  printed_up: Span,
+}
+  where printed_across.start <= across.start <= across.end <= printed_across.end,
+    printed_up.start <= up.start <= up.end <= printed_up.end
 
 pub type TooSmall = narrow(lenses: Int) | low(dots: Int)
 
@@ -63,6 +82,7 @@ pub type Wall {
   pub readonly lenses: Lens,
   pub readonly height: Dots,
   pub readonly grid: Grid,
+  pub readonly bleed: Dots,
   pub readonly aim: Aim? = none,
 }
   claim @grid.columns <= @lenses and @grid.rows <= @height
@@ -84,7 +104,7 @@ pub spec fn lenses_fit(lenses: Int, pitch: Pitch, length: Millimeters, dpi: Dpi)
   lenses * pitch.dots * 25_400_000 <= length.units * dpi * pitch.lenses
 }
 
-pub fn Wall.new(stripes: Stripes, dpi: Dpi, size: WallSize, grid: Grid) -> Wall {
+pub fn Wall.new(stripes: Stripes, dpi: Dpi, size: WallSize, grid: Grid, bleed: Dots = 0) -> Wall {
   // A wall is refused exactly when it can't give each column a lens, and each row a dot.
   spec is_wide_enough = lenses_fit(grid.columns, stripes.pitch, size.width, dpi)
   claim succeeds == (is_wide_enough and dots_fit(grid.rows, size.height, dpi))
@@ -99,19 +119,23 @@ pub fn Wall.new(stripes: Stripes, dpi: Dpi, size: WallSize, grid: Grid) -> Wall 
   }
 
   claim if succeeds {
-    result.stripes == stripes and result.dpi == dpi and result.grid == grid and result.aim is none
+    result.stripes == stripes
+      and result.dpi == dpi
+      and result.grid == grid
+      and result.bleed == bleed
+      and result.aim is none
   }
 
   lenses = whole_lenses_in(size.width, stripes.pitch, dpi)
   height = whole_dots_in(size.height, dpi)
   if lenses < grid.columns { fail TooSmall.narrow(lenses) }
   if height < grid.rows { fail TooSmall.low(height) }
-  Wall { stripes, dpi, lenses, height, grid }
+  Wall { stripes, dpi, lenses, height, grid, bleed }
 }
 
 pub fn Wall.aimed(self, aim: Aim) -> Wall {
   proved require is_aimable(@stripes, @lenses, aim)
-  claim result.aim == aim and result.dpi == @dpi and result.grid == @grid
+  claim result.aim == aim and result.dpi == @dpi and result.grid == @grid and result.bleed == @bleed
 
   // These are all that the unsplit picture depends on.
   claim result.stripes == @stripes and result.lenses == @lenses and result.height == @height
@@ -196,15 +220,20 @@ pub fn Wall.panel(self, column: Size, row: Size) -> Panel {
 
   proof no_column_is_empty(self, column)
   (first, next) = (@first_lens(column), @first_lens(column + 1))
+  across = Span { start: @column_start(column), end: @column_start(column + 1) }
+  up = Span {
+    start: share_start(row, @grid.rows, @height),
+    end: share_start(row + 1, @grid.rows, @height),
+  }
+
   Panel {
     column,
     row,
     lenses: next - first,
-    across: Span { start: @column_start(column), end: @column_start(column + 1) },
-    up: Span {
-      start: share_start(row, @grid.rows, @height),
-      end: share_start(row + 1, @grid.rows, @height),
-    },
+    across,
+    up,
+    printed_across: across.grown(@bleed, @width()),
+    printed_up: up.grown(@bleed, @height),
   }
 }
 

@@ -1,9 +1,15 @@
 import ./stripes { Pitch }
 
 // At 254 dpi a dot is a tenth of a millimeter, so each of these lenses is 0.45 mm wide.
-fn small_wall(width: Millimeters, height: Millimeters, columns: Count, rows: Count) -> Wall {
+fn small_wall(
+  width: Millimeters,
+  height: Millimeters,
+  columns: Count,
+  rows: Count,
+  bleed: Dots = 0,
+) -> Wall {
   stripes = Stripes(Pitch { dots: 9, lenses: 2 }, 3)
-  Wall(stripes, 254, WallSize { width, height }, Grid { columns, rows })
+  Wall(stripes, 254, WallSize { width, height }, Grid { columns, rows }, bleed)
 }
 
 test "the picture has as many whole lenses as fit" {
@@ -66,4 +72,13 @@ test "no aimed panel is empty, even with one narrow lens and the spot beyond the
 
     expect edge == wall.width()
   }
+}
+
+test "a bleed goes past each cut, even through the next panel, but not past the picture" {
+  // The cuts are 13 and 27 dots across, of 45, and 3 and 7 dots up, of 11.
+  diagonal = small_wall(4.5, 1.1, 3, 3, bleed: 5).mounting_order().filter(at => at.column == at.row)
+  expect diagonal.map(panel => (panel.printed_across.start, panel.printed_across.end))
+    == [(0, 18), (8, 32), (22, 45)]
+  expect diagonal.map(panel => (panel.printed_up.start, panel.printed_up.end))
+    == [(0, 8), (0, 11), (2, 11)]
 }
