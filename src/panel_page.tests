@@ -2,13 +2,19 @@ import ./aim { Aim }
 import ./font
 import ./prints { Print }
 import ./stripes { Pitch, Stripes }
-import ./units { Millimeters }
+import ./units { Dots, Millimeters }
 import ./wall { Grid, WallSize }
 
 // Three views under lenses of four and a half dots, on two panels.
 fn small_wall(dpi: Dpi, width: Millimeters) -> Wall {
   stripes = Stripes(Pitch { dots: 9, lenses: 2 }, 3)
   Wall(stripes, dpi, WallSize { width, height: 2 }, Grid { columns: 2, rows: 1 })
+}
+
+// The same lenses, on nine panels. The middle one has a bleed on every side.
+fn nine_panels(dpi: Dpi, width: Millimeters, bleed: Dots) -> Wall {
+  stripes = Stripes(Pitch { dots: 9, lenses: 2 }, 3)
+  Wall(stripes, dpi, WallSize { width, height: 6 }, Grid { columns: 3, rows: 3 }, bleed)
 }
 
 fn sketch(wall: Wall, column: Int) -> List<Text> {
@@ -99,4 +105,35 @@ test "the label covers no other mark, whether or not it fits between the crop ma
       expect row.bottom() <= other.top or row.right() <= other.left or other.right() <= row.left
     }
   }
+}
+
+test "with a bleed, the marks leave a clear band around it, and the label covers none of them" {
+  wall = nine_panels(each(50, 600), each(8, 60, 102, 108, 114, 300), each(1, 3, 20, 237))
+  panel = wall.panel(each(0..3), each(0..3))
+  clear = picture_area(panel, wall.dpi).grown(page.cell_size(wall.dpi))
+  areas = lay_out(wall, panel, 0).marks.map(mark => mark.area)
+  for index, area in areas {
+    expect are_apart(area, clear)
+
+    // Only the frame's four sides meet each other.
+    if index >= 4 { expect areas[..index].all(other => are_apart(area, other)) }
+  }
+}
+
+fn are_apart(a: Area, b: Area) -> Bool {
+  a.right() <= b.left or b.right() <= a.left or a.bottom() <= b.top or b.bottom() <= a.top
+}
+
+test "a bleed moves no alignment line against the cuts, even if it's on only one side" {
+  aim = Aim { distance: 100, spot: 0, thickness: 20, index: 1, bench: 100 }
+  (is_aimed, column) = (each(false, true), each(0..3))
+  frames = [0, 7].map(bleed => {
+    wall = nine_panels(50, 100, bleed)
+    rows = sketch(if is_aimed { wall.aimed(aim) } else { wall }, column)
+    (some(left), some(right)) =
+      (rows[0].find('#'), rows[0].find_last('#')) else panic("no crop marks")
+    copy rows[11][left - 12..right + 13]
+  })
+
+  expect frames[0] == frames[1]
 }

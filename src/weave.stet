@@ -47,7 +47,8 @@ fn write_print<E>(
   write: fn([u8]) fails E,
 ) -> ignorable ProofOnly<Printed> {
   spec sheet = panel_page.lay_out(wall, panel, step)
-  spec trim = panel_page.picture_area(panel, wall.dpi)
+  spec woven = panel_page.picture_area(panel, wall.dpi)
+  spec trim = panel_page.trim_area(panel, wall.dpi)
 
   // The file is a header and every row of the page.
   claim if succeeds {
@@ -56,26 +57,32 @@ fn write_print<E>(
       and every row in result.rows { row.size == sheet.image.width * 3 }
   }
 
-  // Once it's trimmed, it's the panel's part of the unsplit picture, dot for dot.
-  claim sheet.contains(trim)
-    and trim.width == panel.across.size()
-    and trim.height == panel.up.size()
+  // It has the panel's part of the unsplit picture and its bleed, dot for dot.
+  claim sheet.contains(woven)
+    and woven.width == panel.printed_across.size()
+    and woven.height == panel.printed_up.size()
   claim every files: Files {
     if succeeds and are_held(views, files) {
-      shows_panel(result.rows, trim, wall, panel, views, files)
+      shows_panel(result.rows, woven, wall, panel, views, files)
     }
   } except [write]
 
+  // Trimming it leaves just the panel's part.
+  claim panel.printed_across.start + trim.left - woven.left == panel.across.start
+    and panel.printed_up.end - (trim.top - woven.top) == panel.up.end
+    and trim.width == panel.across.size()
+    and trim.height == panel.up.size()
+
   // None of the picture gets into the margin.
   claim if succeeds {
-    every y, row in result.rows { has_clean_margin(row, y, sheet, trim) }
+    every y, row in result.rows { has_clean_margin(row, y, sheet, woven) }
   }
 
   page = panel_page.lay_out(wall, panel, step)
   area = panel_page.picture_area(panel, wall.dpi)
   edges = page.edges()
-  rows_above = wall.height - panel.up.end
-  var weaver = Weaver(wall, panel.across, views)
+  rows_above = wall.height - panel.printed_up.end
+  var weaver = Weaver(wall, panel.printed_across, views)
   var output = Blocks(block_bytes), row = page.blank_row()
   spec var rows = List<List<u8>>()
 
@@ -86,13 +93,13 @@ fn write_print<E>(
     invariant every above, done in rows { has_clean_margin(done, above, page, area) }
     invariant if y == 0 { row.all(byte => byte == 255) }
     invariant has_clean_margin(row, y - 1, page, area)
-    invariant weaver.wall == wall and weaver.across == panel.across
+    invariant weaver.wall == wall and weaver.across == panel.printed_across
     invariant if y <= area.top { weaver.is_new(views) }
 
-    // No mark begins or ends beside the picture, so there the row is as the weaver left it.
+    // Within the picture, the row above is as the weaver left it.
     invariant every files: Files {
       if are_held(views, files) and area.top < y < area.top + area.height {
-        weaver.is_ready(trimmed(row, area), views, files)
+        weaver.is_ready(part_in(row, area), views, files, were_erased: false)
       }
     }
 
@@ -100,10 +107,13 @@ fn write_print<E>(
       if are_held(views, files) { shows_panel(rows, area, wall, panel, views, files) }
     }
 
-    if edges.has(y) { page.paint_row(y, edit row) }
+    // Painting the marks erases the picture. That's wanted just below it, where there may be no
+    // edge, but it also happens in the bleed, where crop marks begin and end.
+    is_repainted = edges.has(y) or y == area.bottom()
+    if is_repainted { page.paint_row(y, edit row) }
     if area.top <= y < area.bottom() {
       edit dots = row[area.left * bytes_per_dot..area.right() * bytes_per_dot]
-      weaver.paint_row(rows_above + y - area.top, edit dots, views)
+      weaver.paint_row(rows_above + y - area.top, edit dots, views, were_erased: is_repainted)
     }
 
     output.add(row, write)
@@ -115,7 +125,8 @@ fn write_print<E>(
   proof_only(Printed { file, rows })
 }
 
-// Whether a page's first `rows` have the panel's part of the unsplit picture, as far as they go.
+// Whether a page's first `rows` have the panel's part of the unsplit picture and its bleed, as far
+// as they go.
 spec fn shows_panel(
   rows: [List<u8>],
   picture: Area,
@@ -125,14 +136,14 @@ spec fn shows_panel(
   files: Files,
 ) -> Bool {
   every y, row in rows {
-    wall_row = wall.height - panel.up.end + y - picture.top
+    wall_row = wall.height - panel.printed_up.end + y - picture.top
     if picture.top <= y < picture.top + picture.height {
-      is_row_from(trimmed(row, picture), wall, views, files, panel.across.start, wall_row)
+      is_row_from(part_in(row, picture), wall, views, files, panel.printed_across.start, wall_row)
     }
   }
 }
 
-spec fn trimmed(row: [u8], picture: Area) -> [u8] {
+spec fn part_in(row: [u8], picture: Area) -> [u8] {
   (start, end) = (picture.left * 3, (picture.left + picture.width) * 3)
   if 0 <= start and end <= row.size { row[start..end] } else { [] }
 }

@@ -13,11 +13,11 @@ with Fs, Disk, FileInfo, FileControl = FakeDisk.new(), Process = FakeProcess.new
 type LowDpi = Int where 20 <= it <= 160
 
 // The plain version pastes each of the model's rows into a page that has only its marks.
-test "a print is its marks and the model's picture, and nothing else" (dpi: LowDpi) {
+test "a print is its marks and the model's picture, and nothing else" (dpi: LowDpi, bleed: u8) {
   views = List.filled_by(2 + Sim.below(3), seed => noise(1 + Sim.below(30), 1 + Sim.below(9), seed))
   pitch = Pitch { dots: 7 * views.size + Sim.below(20), lenses: 7 }
   size = WallSize { width: 20, height: 5 }
-  wall = Wall(Stripes(pitch, views.size), dpi, size, Grid { columns: 2, rows: 2 })
+  wall = Wall(Stripes(pitch, views.size), dpi, size, Grid { columns: 2, rows: 2 }, bleed)
   step = Sim.below(4)
   panel = wall.mounting_order()[step]
 
@@ -33,9 +33,9 @@ test "a print is its marks and the model's picture, and nothing else" (dpi: LowD
   }
 
   margin = panel_page.margin(dpi)
-  for y in 0..panel.up.size() {
-    row = unsplit.row(wall.height - panel.up.end + y)
-    dots = row[panel.across.start * 3..panel.across.end * 3]
+  for y in 0..panel.printed_up.size() {
+    row = unsplit.row(wall.height - panel.printed_up.end + y)
+    dots = row[panel.printed_across.start * 3..panel.printed_across.end * 3]
     start = ((margin + y) * plain.width + margin) * 3
     plain.bytes[start..start + dots.size].copy_from(dots)
   }

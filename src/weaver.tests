@@ -31,7 +31,7 @@ fn rejoined_rows(wall: Wall, views: [View]) -> List<List<u8>> {
     var weaver = Weaver(wall, panel.across, pictures)
     var dots = List.filled(panel.across.size() * 3, u8(0))
     for y, edit joined in rows {
-      weaver.paint_row(y, edit dots, pictures)
+      weaver.paint_row(y, edit dots, pictures, were_erased: false)
       joined.extend(dots)
     }
   }

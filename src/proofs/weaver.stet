@@ -68,10 +68,17 @@ pub spec fn Weaver.is_new(self, views: [Picture]) -> Bool {
 }
 
 // Whether neither cache is stale: the pieces match the files, and `dots` match the pieces unless
-// there's one still to be loaded.
-pub spec fn Weaver.is_ready(self, dots: [u8], views: [Picture], files: Files) -> Bool {
+// there's one still to be loaded, or they're known to have been erased.
+pub spec fn Weaver.is_ready(
+  self,
+  dots: [u8],
+  views: [Picture],
+  files: Files,
+  were_erased: Bool,
+) -> Bool {
   are_copies(@pieces, @source, views, files)
-    and ((@pieces.size > 0 and @pieces[0].loaded_row is none)
+    and (were_erased
+      or (@pieces.size > 0 and @pieces[0].loaded_row is none)
       or (dots.size == @pattern.sources.size
         and every at, byte in dots { @source.get(@pattern.sources[at]) == byte }))
 }
