@@ -10,9 +10,7 @@ part proofs/aim
 
 import ./fraction { Fraction, ratio, whole }
 import ./stripes { Lens, Pitch, Position, Stripes }
-import ./units { Dots, Dpi }
-
-pub type Thousandths = Decimal(3)
+import ./units { Dots, Dpi, Thousandths }
 
 // In millimeters.
 pub type Distance = Int where 100 <= it <= 100_000, "has to be from 100 to 100000"

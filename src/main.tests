@@ -210,6 +210,124 @@ test "an aimed plan's figures round a half up" with scenarios {
   })
 }
 
+test "a plan gives its bleed after the views, and the same table as without it" with scenarios {
+  with_tool(() => {
+    expected = """
+      Picture  5999.90 x 2399.96 mm, 141730 x 56692 dots at 600 dpi
+      Lenses   9477, each 15000/1003 (14.9551) dots wide
+      Views    12, each with 1250/1003 (1.2463) dots per lens
+      Bleed    0.51 mm past each seam
+
+      Mount the panels in this order. Lengths are in mm, after trimming. Measure each
+      position from the wall's bottom left corner, and not from the panel before it.
+
+      step  panel     left   bottom    width   height  lenses
+         1  r1c1      0.00     0.00  1199.73  1199.98    1895
+         2  r1c2   1199.73     0.00  1199.73  1199.98    1895
+         3  r1c3   2399.45     0.00  1200.36  1199.98    1896
+         4  r1c4   3599.82     0.00  1199.73  1199.98    1895
+         5  r1c5   4799.54     0.00  1200.36  1199.98    1896
+         6  r2c1      0.00  1199.98  1199.73  1199.98    1895
+         7  r2c2   1199.73  1199.98  1199.73  1199.98    1895
+         8  r2c3   2399.45  1199.98  1200.36  1199.98    1896
+         9  r2c4   3599.82  1199.98  1199.73  1199.98    1895
+        10  r2c5   4799.54  1199.98  1200.36  1199.98    1896
+
+      """
+    job = "plan --views 12 --dpi 600 --wall 6000x2400 --panels 5x2 --lpi 40.12"
+    expect run_command("{job} --bleed 0.5") == CommandResult { stdout: expected }
+  })
+}
+
+test "an aimed plan gives its bleed after the walk" with scenarios {
+  with_tool(() => {
+    expected = """
+      Picture  2999.61 x 1199.98 mm, 70857 x 28346 dots at 600 dpi
+      Lenses   4738, each 15000/1003 (14.9551) dots wide
+      Views    12, each with 1250/1003 (1.2463) dots per lens
+      Visitor  3000.00 mm from the wall, 1499.81 mm from its left edge
+      Sheet    40.1269 lpi
+      Walk     3703.64 mm shows every view once
+      Bleed    0.34 mm past each seam
+
+      Mount the panels in this order. Lengths are in mm, after trimming. Measure each
+      position from the wall's bottom left corner, and not from the panel before it.
+
+      step  panel     left  bottom    width   height  lenses
+         1  r1c1      0.00    0.00   999.74  1199.98    1579
+         2  r1c2    999.74    0.00   999.49  1199.98    1579
+         3  r1c3   1999.23    0.00  1000.38  1199.98    1580
+
+      """
+    job = "plan --views 12 --dpi 600 --wall 3000x1200 --panels 3x1 --lpi 40.12"
+    expect run_command("{job} --distance 3000 --thickness 0.8 --bleed 0.3")
+      == CommandResult { stdout: expected }
+  })
+}
+
+test "a bleed that's a whole number of dots isn't rounded up" with scenarios {
+  with_tool(() => {
+    expected = """
+      Picture  200.00 x 100.00 mm, 2000 x 1000 dots at 254 dpi
+      Lenses   200, each 10 dots wide
+      Views    2, each with 5 dots per lens
+      Bleed    0.30 mm past each seam
+
+      Mount the panels in this order. Lengths are in mm, after trimming. Measure each
+      position from the wall's bottom left corner, and not from the panel before it.
+
+      step  panel    left  bottom   width  height  lenses
+         1  r1c1     0.00    0.00  100.00   50.00     100
+         2  r1c2   100.00    0.00  100.00   50.00     100
+         3  r2c1     0.00   50.00  100.00   50.00     100
+         4  r2c2   100.00   50.00  100.00   50.00     100
+
+      """
+    job = "plan --views 2 --dpi 254 --wall 200x100 --panels 2x2 --pitch 1"
+    expect run_command("{job} --bleed 0.3") == CommandResult { stdout: expected }
+  })
+}
+
+test "a wall of one panel shows its bleed, rounded up to a dot" with scenarios {
+  with_tool(() => {
+    expected = """
+      Picture  200.00 x 100.00 mm, 2000 x 1000 dots at 254 dpi
+      Lenses   200, each 10 dots wide
+      Views    2, each with 5 dots per lens
+      Bleed    0.40 mm past each seam
+
+      Mount the panels in this order. Lengths are in mm, after trimming. Measure each
+      position from the wall's bottom left corner, and not from the panel before it.
+
+      step  panel  left  bottom   width  height  lenses
+         1  r1c1   0.00    0.00  200.00  100.00     200
+
+      """
+    job = "plan --views 2 --dpi 254 --wall 200x100 --panels 1x1 --pitch 1"
+    expect run_command("{job} --bleed 0.301") == CommandResult { stdout: expected }
+  })
+}
+
+test "a bleed of 0 has no line in the plan" with scenarios {
+  with_tool(() => {
+    expected = """
+      Picture  200.00 x 100.00 mm, 2000 x 1000 dots at 254 dpi
+      Lenses   200, each 10 dots wide
+      Views    2, each with 5 dots per lens
+
+      Mount the panels in this order. Lengths are in mm, after trimming. Measure each
+      position from the wall's bottom left corner, and not from the panel before it.
+
+      step  panel    left  bottom   width  height  lenses
+         1  r1c1     0.00    0.00  100.00  100.00     100
+         2  r1c2   100.00    0.00  100.00  100.00     100
+
+      """
+    job = "plan --views 2 --dpi 254 --wall 200x100 --panels 2x1 --pitch 1"
+    expect run_command("{job} --bleed 0") == CommandResult { stdout: expected }
+  })
+}
+
 test "a spacing means the same in either unit" with scenarios {
   with_tool(() => {
     by_lpi = run_command("plan --views 4 --dpi 600 --wall 900x600 --lpi 40")
@@ -289,6 +407,30 @@ test "a wrong value for aiming is named" with scenarios {
   })
 }
 
+table BadBleed | typed: Str | message: Str {
+  negative     | "-0.001"   | "--bleed: has to be from 0 to 10"
+  too_wide     | "10.001"   | "--bleed: has to be from 0 to 10"
+  too_exact    | "0.0005"   | "--bleed has to be a number with at most 3 decimal places"
+  with_unit    | "3mm"      | "--bleed has to be a number with at most 3 decimal places"
+}
+
+test "a wrong bleed is named" with scenarios {
+  (bad, command) = (each(BadBleed.all), each("plan --views 2", "weave a b --out job"))
+  with_tool(() => {
+    expect run_command(
+      "{command} --dpi 254 --pitch 1 --wall 20x10 --panels 2x2 --bleed {bad.typed}"
+    ) == refusal(2, "{bad.message} (see --help)")
+  })
+}
+
+test "--help describes the bleed" with scenarios {
+  command = each("plan", "weave")
+  with_tool(() => {
+    help = run_command("{command} --help").stdout
+    expect help.contains("--bleed MM") and help.contains("how far to print past each seam")
+  })
+}
+
 test "the spot can be beyond the picture, but not beyond the wall" with scenarios {
   with_tool(() => {
     // These pictures are 200.15 and 199.14 mm wide.
@@ -312,8 +454,9 @@ test "the largest numbers don't overflow" with scenarios {
     "--distance 100000 --thickness 0.001 --index 2 --spot 0",
     "--distance 100000 --thickness 20 --index 2 --spot 1000000",
   )
+  bleed = each("", "--bleed 10")
   with_tool(() => {
-    job = "plan --dpi 10000 --wall 1000000x1000000 --panels 3x3 {spacing} {aiming}"
+    job = "plan --dpi 10000 --wall 1000000x1000000 --panels 3x3 {spacing} {aiming} {bleed}"
     expect run_command("{job} --views 2").exit_code == 0
     expect run_command("{job} --views {Int.max_value()}").exit_code == 1
   })
@@ -355,6 +498,98 @@ test "however the wall is divided, its trimmed panels are the unsplit picture" w
     }
 
     expect picture == List.filled_by(11, y => unsplit.row(y))
+  })
+}
+
+test "each print goes on past its cuts with the unsplit picture, and no further" with scenarios {
+  (columns, rows) = each((3, 3), (17, 1), (1, 11))
+  (mm, bleed) = each(("0.001", 1), ("1.1", 3), ("10", 20))
+  aiming: Text = each("", "{close_up} --spot 0")
+  unsplit = Model {
+    views: sample_views(),
+    numerator: 500,
+    denominator: 113,
+    lenses: 17,
+    height: 11,
+  }
+
+  with_tool(() => {
+    job = "weave a b c {small_job} --panels {columns}x{rows} {aiming}"
+    expect run_command("{job} -o plain") == CommandResult {}
+    expect run_command("{job} --bleed {mm} -o job") == CommandResult {}
+
+    var top = 0
+    for row in reverse 1..=rows {
+      var left = 0
+      height = trimmed(print_at("plain/r{row}c1.tif")).size
+      for column in 1..=columns {
+        print = print_at("job/r{row}c{column}.tif")
+        kept = trimmed(print_at("plain/r{row}c{column}.tif"))
+        expect trimmed(print) == kept
+
+        // The picture is 75 dots by 11, and the margin is 24.
+        width = kept[0].size / 3
+        (from_x, to_x) = (max(left - bleed, 0), min(left + width + bleed, 75))
+        (from_y, to_y) = (max(top - bleed, 0), min(top + height + bleed, 11))
+        expect print.height == to_y - from_y + 48
+        for y in from_y..to_y {
+          expect print.dots(24 + y - from_y, 24, 24 + to_x - from_x)
+            == unsplit.row(y)[from_x * 3..to_x * 3]
+        }
+
+        expect print.sketch().sum(line => line.count("o")) == (to_x - from_x) * (to_y - from_y)
+        left += width
+      }
+
+      top += height
+    }
+  })
+}
+
+test "a bleed is whole beside the crop marks, where the views' rows don't change" with scenarios {
+  with_tool(() => {
+    // The simulated disk is in memory, and a thorough run also tries much larger numbers.
+    main_host().edit_disk(disk => { disk.free_bytes = 10_000_000 })
+    write_file("a.ppm", "P6 1 1 255 z00")
+    write_file("b.ppm", "P6 1 1 255 00z")
+    job = "--dpi 254 --pitch 1 --wall 20x10 --panels 2x2 --bleed 0.4"
+    expect run_command("weave a.ppm b.ppm {job} --out job") == CommandResult {}
+
+    // Each picture is 104 dots by 54, in a margin of 144.
+    unsplit = ("00z".repeat(5) + "z00".repeat(5)).repeat(20)
+    for (name, left) in [("r1c1", 0), ("r1c2", 96), ("r2c1", 0), ("r2c2", 96)] {
+      print = print_at("job/{name}.tif")
+      for y in 144..198 {
+        expect print.dots(y, 144, 248) == unsplit.bytes[left * 3..(left + 104) * 3]
+      }
+
+      for y in [143, 198] { expect print.dots(y, 144, 248).all(byte => byte == 255) }
+    }
+  })
+}
+
+test "a bleed changes no print if it's 0, or if there's no seam" with scenarios {
+  (columns, bleed) = each((2, 0), (1, 10))
+  with_tool(() => {
+    job = "weave a b c {small_job} --panels {columns}x1"
+    expect run_command("{job} -o plain") == CommandResult {}
+    expect run_command("{job} --bleed {bleed} -o job") == CommandResult {}
+    for column in 1..=columns {
+      expected = read_file_bytes("plain/r1c{column}.tif") else panic("it's missing")
+      expect read_file_bytes("job/r1c{column}.tif") == expected
+    }
+  })
+}
+
+test "a bleed adds just its line to mounting.txt" with scenarios {
+  (bleed, line) = each((0, ""), (1, "Bleed    1.02 mm past each seam\n"))
+  aiming = each("", close_up)
+  with_tool(() => {
+    job = "weave a b c {small_job} --panels 2x2 {aiming}"
+    expect run_command("{job} -o plain") == CommandResult {}
+    expect run_command("{job} --bleed {bleed} -o job") == CommandResult {}
+    plain = read_file("plain/mounting.txt") else panic("it's missing")
+    expect read_file("job/mounting.txt") == plain.replace("\nMount the", "{line}\nMount the")
   })
 }
 
@@ -496,10 +731,10 @@ table BadJob | arguments: Str      | exit_code: u8 | message: Str {
 }
 
 test "a job that's refused says why, and saves nothing" with scenarios {
-  (bad, aiming) = (each(BadJob.all), each("", close_up))
+  (bad, aiming, bleed) = (each(BadJob.all), each("", close_up), each("", "--bleed 10"))
   with_tool(() => {
     write_file("notes", "hello")
-    expect run_command("weave {bad.arguments} {small_job} {aiming} -o job")
+    expect run_command("weave {bad.arguments} {small_job} {aiming} {bleed} -o job")
       == refusal(bad.exit_code, bad.message)
     expect read_file_bytes("job/r1c1.tif") is none and read_file("job/mounting.txt") is none
   })

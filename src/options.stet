@@ -4,7 +4,7 @@ import cli
 import ./aim { Aim, Distance, RefractiveIndex, Thickness, ticks_per_half_dot, ticks_per_millimeter }
 import ./calibration { StripCount }
 import ./stripes { Stripes, TooManyViews }
-import ./units { Dpi, LensWidth, Lpi, LpiStep, Millimeters }
+import ./units { Bleed, Dpi, LensWidth, Lpi, LpiStep, Millimeters }
 import ./wall { Grid, Wall, WallSize, dots_fit, lenses_fit }
 
 // Weaves pictures into stripes for a wall of lenticular panels.
@@ -35,6 +35,7 @@ pub data Job {
   pitch: LensWidth?,  // or as the width of one lens, in mm
   wall: WallSize,  // the size of the whole wall, in mm
   panels: Grid = Grid { columns: 1, rows: 1 },  // how many panels there are across and up
+  bleed: Bleed = 0,  // how far to print past each seam, from 0 to 10 mm
   distance: Distance?,  // aim the wall at a visitor this far away, in whole mm
   thickness: Thickness?,  // the lens sheet's thickness, which aiming needs too
   index: RefractiveIndex?,  // the sheet's refractive index (1.56 by default)
@@ -60,6 +61,7 @@ pub Job is cli.Cli {
   pitch as "--pitch MM",
   wall as "--wall WIDTHxHEIGHT",
   panels as "--panels COLUMNSxROWS",
+  bleed as "--bleed MM",
   distance as "--distance MM",
   thickness as "--thickness MM",
   index as "--index N",
@@ -124,7 +126,7 @@ pub fn Job.lay_out(self, views: ViewCount) -> Wall {
     units.pitch_of_width(@pitch else never, @dpi)
   }
 
-  unaimed = Wall(Stripes(pitch, views), @dpi, @wall, @panels)
+  unaimed = Wall(Stripes(pitch, views), @dpi, @wall, @panels, units.dots_to_cover(@bleed, @dpi))
   distance = @distance else return unaimed
   spot = if @spot is some(mm) {
     mm * ticks_per_millimeter(@dpi)

@@ -5,7 +5,7 @@ import unicode
 import ./aim { Aim, Distance, ticks_per_millimeter }
 import ./panel_page
 import ./stripes { Pitch }
-import ./units { Dpi, RoundedMillimeters, millimeters }
+import ./units { Dots, Dpi, RoundedMillimeters, millimeters }
 import ./wall { Panel, Wall }
 
 type RoundedDots = Decimal(4)
@@ -17,11 +17,12 @@ pub fn panel_name(panel: Panel) -> Text { "r{panel.row + 1}c{panel.column + 1}" 
 pub fn describe(wall: Wall) -> Text {
   (width, height, dpi) = (wall.width(), wall.height, wall.dpi)
   aiming = if wall.aim is some(aim) { describe_aim(aim, wall.stripes.pitch, dpi) } else { "" }
+  bleed = if wall.bleed > 0 { describe_bleed(wall.bleed, dpi) } else { "" }
   """
     Picture  {millimeters(width, dpi)} x {millimeters(height, dpi)} mm, {width} x {height} dots at {dpi} dpi
     Lenses   {wall.lenses}, each {dots_text(wall.stripes.pitch, 1)} dots wide
     Views    {wall.stripes.views}, each with {dots_text(wall.stripes.pitch, wall.stripes.views)} dots per lens
-    {aiming}
+    {aiming}{bleed}
     Mount the panels in this order. Lengths are in mm, after trimming. Measure each
     position from the wall's bottom left corner, and not from the panel before it.
 
@@ -44,6 +45,10 @@ fn describe_aim(aim: Aim, pitch: Pitch, dpi: Dpi) -> Text {
     Walk     {walk} mm shows every view once
 
     """
+}
+
+fn describe_bleed(bleed: Dots, dpi: Dpi) -> Text {
+  "Bleed    {millimeters(bleed, dpi)} mm past each seam\n"
 }
 
 fn rounded<D: Decimal>(numerator: i128, denominator: i128) -> D {

@@ -6,9 +6,11 @@ must not panic
 import ./stripes { Lens, Pitch }
 
 const million = 1_000_000
+const micrometers_per_inch = 25_400
 const nanometers_per_inch = 25_400_000
 
 pub type Exact = Decimal(6)
+pub type Thousandths = Decimal(3)
 
 // The ranges here are only to keep the arithmetic within an Int.
 pub type Dpi = Int where 1 <= it <= 10_000, "has to be from 1 to 10000"
@@ -20,6 +22,9 @@ pub type LensWidth = Exact where 0 < it <= 1000, "has to be above 0, and at most
 // Lenses per inch.
 pub type Lpi = Exact where 0.01 <= it <= 10_000, "has to be from 0.01 to 10000"
 pub type LpiStep = Exact where 0 < it <= 10_000, "has to be above 0, and at most 10000"
+
+// In millimeters, so its `units` are micrometers.
+pub type Bleed = Thousandths where 0 <= it <= 10, "has to be from 0 to 10"
 
 pub type Dots = Int where 0 <= it <= 1 << 30
 
@@ -45,6 +50,10 @@ pub fn whole_dots_in(length: Millimeters, dpi: Dpi) -> Dots {
   length.units * dpi / nanometers_per_inch
 }
 
+pub fn dots_to_cover(bleed: Bleed, dpi: Dpi) -> Dots {
+  (bleed.units * dpi).ceil_div(micrometers_per_inch)
+}
+
 pub fn whole_lenses_in(length: Millimeters, pitch: Pitch, dpi: Dpi) -> Lens {
   require pitch.lenses <= pitch.dots
   claim result * pitch.dots * 25_400_000 <= length.units * dpi * pitch.lenses
@@ -63,4 +72,6 @@ pub fn millimeters(dots: Dots, dpi: Dpi) -> RoundedMillimeters {
 expect pitch_of_lpi(40.12, 720).lens_start(1003) == 18_000
 expect pitch_of_width(0.635, 600).lens_start(40) == 600
 expect whole_dots_in(25.4, 600) == 600 and whole_dots_in(25.399, 600) == 599
+expect dots_to_cover(0.3, 254) == 3 and dots_to_cover(0.301, 254) == 4
+expect dots_to_cover(0, 10_000) == 0 and dots_to_cover(0.001, 1) == 1
 expect millimeters(600, 600) == 25.40 and millimeters(1, 720) == 0.04
