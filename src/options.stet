@@ -106,6 +106,11 @@ pub fn Job.lay_out(self, views: ViewCount) -> Wall {
       and not dots_fit(result.height + 1, @wall.height, @dpi)
   }
 
+  // Its bleed is the fewest dots that cover what was typed. An inch is 25,400 of those units.
+  claim if succeeds {
+    (result.bleed - 1) * 25_400 < @bleed.units * @dpi <= result.bleed * 25_400
+  }
+
   // It's aimed as it was typed, or by the defaults. A dot has 254 ticks, so an inch has 254 * dpi.
   claim if succeeds { (result.aim is none) == (@distance is none) }
   claim if succeeds and result.aim is some(aim) {

@@ -36,8 +36,9 @@ pub fn trim_area(panel: Panel, dpi: Dpi) -> Area {
 
 // `step` is the panel's place in the mounting order, counted from 0.
 pub fn lay_out(wall: Wall, panel: Panel, step: Int) -> Page {
-  // Every panel of a wall is within this, which leaves room for the frame's positions.
+  // Every panel of a wall is within these, which leave room for the frame's positions.
   require 0 <= panel.printed_across.start <= panel.printed_across.end <= 1 << 53
+  require wall.aim is none or panel.printed_across.end <= 1 << 30
 
   // Everything is on the page, and no mark is on the picture.
   spec clear = picture_area(panel, wall.dpi)

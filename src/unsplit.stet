@@ -2,7 +2,7 @@
 
 import ./aim { Aim }
 import ./picture { Picture }
-import ./wall { Wall, is_aimable }
+import ./wall { Wall, differ_only_in_bleed, is_aimable }
 
 // What each view's file holds.
 pub type Files = List<List<u8>>
@@ -51,6 +51,20 @@ pub proof fn aiming_keeps_the_picture(
   spec aimed = wall.aimed(aim)
   claim aimed.width() == wall.width() and aimed.height == wall.height
   claim color_at(aimed, views, files, x, y, color) == color_at(wall, views, files, x, y, color)
+}
+
+pub proof fn a_bleed_keeps_the_picture(
+  wall: Wall,
+  other: Wall,
+  views: [Picture],
+  files: Files,
+  x: Int,
+  y: Int,
+  color: Int,
+) {
+  require differ_only_in_bleed(wall, other)
+  claim other.width() == wall.width() and other.height == wall.height
+  claim color_at(other, views, files, x, y, color) == color_at(wall, views, files, x, y, color)
 }
 
 // Whether `dots` are those of row `y`, from the dot `left` on.

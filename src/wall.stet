@@ -42,6 +42,11 @@ pub data Span { start: Int, end: Int }
 
 pub fn Span.size(self) -> Int { @end - @start }
 
+spec fn Span.has(self, dot: Int) -> Bool { @start <= dot < @end }
+
+// Whether a dot is in the span, or is one of the `reach` dots on either side of it.
+spec fn Span.is_near(self, dot: Int, reach: Int) -> Bool { @start - reach <= dot < @end + reach }
+
 // Goes on for `dots` past both ends, but no further than 0 and `limit`.
 fn Span.grown(self, dots: Dots, limit: Int) -> Span {
   Span { start: max(@start - dots, 0), end: min(@end + dots, limit) }
@@ -218,6 +223,19 @@ pub fn Wall.panel(self, column: Size, row: Size) -> Panel {
   claim (result.lenses - 1) * @grid.columns < @lenses < (result.lenses + 1) * @grid.columns
   claim (result.up.size() - 1) * @grid.rows < @height < (result.up.size() + 1) * @grid.rows
 
+  // It's printed with just those of the picture's dots that are within the bleed of it.
+  claim every x: Int {
+    result.printed_across.has(x) == (0 <= x < @width() and result.across.is_near(x, @bleed))
+  }
+
+  claim every y: Int {
+    result.printed_up.has(y) == (0 <= y < @height and result.up.is_near(y, @bleed))
+  }
+
+  claim if @bleed == 0 {
+    result.printed_across == result.across and result.printed_up == result.up
+  }
+
   proof no_column_is_empty(self, column)
   (first, next) = (@first_lens(column), @first_lens(column + 1))
   across = Span { start: @column_start(column), end: @column_start(column + 1) }
@@ -249,6 +267,15 @@ pub proof fn panels_tile_the_wall(wall: Wall, column: Size, row: Size) {
 
   // Each seam is straight.
   claim panel.across == wall.panel(column, 0).across and panel.up == wall.panel(0, row).up
+}
+
+pub spec fn differ_only_in_bleed(a: Wall, b: Wall) -> Bool { a == Wall { ..b, bleed: a.bleed } }
+
+pub proof fn a_bleed_moves_no_cut(wall: Wall, other: Wall, column: Size, row: Size) {
+  require differ_only_in_bleed(wall, other), column < wall.grid.columns, row < wall.grid.rows
+
+  spec (a, b) = (wall.panel(column, row), other.panel(column, row))
+  claim a.across == b.across and a.up == b.up and a.lenses == b.lenses
 }
 
 // The bottom row comes first, from left to right, so that each panel can rest on the one below it
