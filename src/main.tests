@@ -75,6 +75,7 @@ test "a plan lists the panels in mounting order" with scenarios {
       Picture  5999.90 x 2399.98 mm, 170076 x 68031 dots at 720 dpi
       Lenses   9477, each 18000/1003 (17.9462) dots wide
       Views    12, each with 1500/1003 (1.4955) dots per lens
+      Order    sheets of at least 3015 x 1214 mm, with the ridges upright
 
       Mount the panels in this order. Lengths are in mm, after trimming. Measure each
       position from the wall's bottom left corner, and not from the panel before it.
@@ -100,6 +101,7 @@ test "a wall is aimed at its middle by default" with scenarios {
       Visitor  3000.00 mm from the wall, 2999.95 mm from its left edge
       Sheet    40.1269 lpi
       Walk     3703.64 mm shows every view once
+      Order    sheets of at least 1215 x 1214 mm, with the ridges upright
 
       Mount the panels in this order. Lengths are in mm, after trimming. Measure each
       position from the wall's bottom left corner, and not from the panel before it.
@@ -132,6 +134,7 @@ test "an aimed cut that's halfway across a dot goes left" with scenarios {
       Visitor  100.00 mm from the wall, 0.00 mm from its left edge
       Sheet    33.8667 lpi
       Walk     4.50 mm shows every view once
+      Order    sheets of at least 21 x 21 mm, with the ridges upright
 
       Mount the panels in this order. Lengths are in mm, after trimming. Measure each
       position from the wall's bottom left corner, and not from the panel before it.
@@ -157,6 +160,7 @@ test "a wall can be aimed from its right edge" with scenarios {
       Visitor  2000.00 mm from the wall, 3000.00 mm from its left edge
       Sheet    20.0221 lpi
       Walk     1146.85 mm shows every view once
+      Order    sheets of at least 1017 x 1014 mm, with the ridges upright
 
       Mount the panels in this order. Lengths are in mm, after trimming. Measure each
       position from the wall's bottom left corner, and not from the panel before it.
@@ -182,6 +186,7 @@ test "an aimed plan is exact along a kilometer" with scenarios {
       Visitor  99991.00 mm from the wall, 7.00 mm from its left edge
       Sheet    4001.6349 lpi
       Walk     63.45 mm shows every view once
+      Order    sheets of at least 333414 x 1014 mm, with the ridges upright
 
       Mount the panels in this order. Lengths are in mm, after trimming. Measure each
       position from the wall's bottom left corner, and not from the panel before it.
@@ -217,6 +222,7 @@ test "a plan gives its bleed after the views, and the same table as without it" 
       Lenses   9477, each 15000/1003 (14.9551) dots wide
       Views    12, each with 1250/1003 (1.2463) dots per lens
       Bleed    0.51 mm past each seam
+      Order    sheets of at least 1216 x 1214 mm, with the ridges upright
 
       Mount the panels in this order. Lengths are in mm, after trimming. Measure each
       position from the wall's bottom left corner, and not from the panel before it.
@@ -249,6 +255,7 @@ test "an aimed plan gives its bleed after the walk" with scenarios {
       Sheet    40.1269 lpi
       Walk     3703.64 mm shows every view once
       Bleed    0.34 mm past each seam
+      Order    sheets of at least 1015 x 1214 mm, with the ridges upright
 
       Mount the panels in this order. Lengths are in mm, after trimming. Measure each
       position from the wall's bottom left corner, and not from the panel before it.
@@ -272,6 +279,7 @@ test "a bleed that's a whole number of dots isn't rounded up" with scenarios {
       Lenses   200, each 10 dots wide
       Views    2, each with 5 dots per lens
       Bleed    0.30 mm past each seam
+      Order    sheets of at least 117 x 66 mm, with the ridges upright
 
       Mount the panels in this order. Lengths are in mm, after trimming. Measure each
       position from the wall's bottom left corner, and not from the panel before it.
@@ -295,6 +303,7 @@ test "a wall of one panel shows its bleed, rounded up to a dot" with scenarios {
       Lenses   200, each 10 dots wide
       Views    2, each with 5 dots per lens
       Bleed    0.40 mm past each seam
+      Order    sheets of at least 217 x 116 mm, with the ridges upright
 
       Mount the panels in this order. Lengths are in mm, after trimming. Measure each
       position from the wall's bottom left corner, and not from the panel before it.
@@ -314,6 +323,7 @@ test "a bleed of 0 has no line in the plan" with scenarios {
       Picture  200.00 x 100.00 mm, 2000 x 1000 dots at 254 dpi
       Lenses   200, each 10 dots wide
       Views    2, each with 5 dots per lens
+      Order    sheets of at least 117 x 116 mm, with the ridges upright
 
       Mount the panels in this order. Lengths are in mm, after trimming. Measure each
       position from the wall's bottom left corner, and not from the panel before it.
@@ -325,6 +335,128 @@ test "a bleed of 0 has no line in the plan" with scenarios {
       """
     job = "plan --views 2 --dpi 254 --wall 200x100 --panels 2x1 --pitch 1"
     expect run_command("{job} --bleed 0") == CommandResult { stdout: expected }
+  })
+}
+
+test "the sheets to order cover the frame, which goes around the bleed" with scenarios {
+  with_tool(() => {
+    // The frame of r1c2 is 116.25 x 113.20 mm, and a lens is 0.63.
+    expected = """
+      Picture  199.43 x 99.99 mm, 4711 x 2362 dots at 600 dpi
+      Lenses   315, each 15000/1003 (14.9551) dots wide
+      Views    2, each with 7500/1003 (7.4776) dots per lens
+      Visitor  3000.00 mm from the wall, 99.72 mm from its left edge
+      Sheet    40.1269 lpi
+      Walk     3703.64 mm shows every view once
+      Bleed    3.01 mm past each seam
+      Order    sheets of at least 117 x 114 mm, with the ridges upright
+
+      Mount the panels in this order. Lengths are in mm, after trimming. Measure each
+      position from the wall's bottom left corner, and not from the panel before it.
+
+      step  panel   left  bottom   width  height  lenses
+         1  r1c1    0.00    0.00   99.40   99.99     157
+         2  r1c2   99.40    0.00  100.03   99.99     158
+
+      """
+    job = "plan --views 2 --dpi 600 --lpi 40.12 --wall 200x100"
+    expect run_command("{job} --panels 2x1 --distance 3000 --thickness 0.8 --bleed 3")
+      == CommandResult { stdout: expected }
+  })
+}
+
+test "a sheet that comes to a whole number of mm isn't rounded up" with scenarios {
+  with_tool(() => {
+    expected = """
+      Picture  200.00 x 100.40 mm, 2000 x 1004 dots at 254 dpi
+      Lenses   500, each 4 dots wide
+      Views    2, each with 2 dots per lens
+      Order    sheets of at least 216 x 116 mm, with the ridges upright
+
+      Mount the panels in this order. Lengths are in mm, after trimming. Measure each
+      position from the wall's bottom left corner, and not from the panel before it.
+
+      step  panel  left  bottom   width  height  lenses
+         1  r1c1   0.00    0.00  200.00  100.40     500
+
+      """
+    job = "plan --views 2 --dpi 254 --pitch 0.4 --wall 200x100.4"
+    expect run_command("{job}") == CommandResult { stdout: expected }
+  })
+}
+
+test "a sheet that's one dot over a whole number of mm is rounded up" with scenarios {
+  with_tool(() => {
+    expected = """
+      Picture  200.00 x 100.50 mm, 2000 x 1005 dots at 254 dpi
+      Lenses   400, each 5 dots wide
+      Views    2, each with 5/2 (2.5000) dots per lens
+      Order    sheets of at least 217 x 117 mm, with the ridges upright
+
+      Mount the panels in this order. Lengths are in mm, after trimming. Measure each
+      position from the wall's bottom left corner, and not from the panel before it.
+
+      step  panel  left  bottom   width  height  lenses
+         1  r1c1   0.00    0.00  200.00  100.50     400
+
+      """
+    job = "plan --views 2 --dpi 254 --pitch 0.5 --wall 200x100.5"
+    expect run_command("{job}") == CommandResult { stdout: expected }
+  })
+}
+
+test "the sheets to order fit the middle panel, which has a bleed on every side" with scenarios {
+  with_tool(() => {
+    expected = """
+      Picture  300.00 x 150.00 mm, 3000 x 1500 dots at 254 dpi
+      Lenses   300, each 10 dots wide
+      Views    2, each with 5 dots per lens
+      Bleed    2.00 mm past each seam
+      Order    sheets of at least 121 x 70 mm, with the ridges upright
+
+      Mount the panels in this order. Lengths are in mm, after trimming. Measure each
+      position from the wall's bottom left corner, and not from the panel before it.
+
+      step  panel    left  bottom   width  height  lenses
+         1  r1c1     0.00    0.00  100.00   50.00     100
+         2  r1c2   100.00    0.00  100.00   50.00     100
+         3  r1c3   200.00    0.00  100.00   50.00     100
+         4  r2c1     0.00   50.00  100.00   50.00     100
+         5  r2c2   100.00   50.00  100.00   50.00     100
+         6  r2c3   200.00   50.00  100.00   50.00     100
+         7  r3c1     0.00  100.00  100.00   50.00     100
+         8  r3c2   100.00  100.00  100.00   50.00     100
+         9  r3c3   200.00  100.00  100.00   50.00     100
+
+      """
+    job = "plan --views 2 --dpi 254 --pitch 1 --wall 300x150"
+    expect run_command("{job} --panels 3x3 --bleed 2") == CommandResult { stdout: expected }
+  })
+}
+
+test "the sheets to order have no room for a bleed beyond the picture" with scenarios {
+  with_tool(() => {
+    expected = """
+      Picture  12.00 x 6.00 mm, 120 x 60 dots at 254 dpi
+      Lenses   12, each 10 dots wide
+      Views    2, each with 5 dots per lens
+      Bleed    10.00 mm past each seam
+      Order    sheets of at least 29 x 22 mm, with the ridges upright
+
+      Mount the panels in this order. Lengths are in mm, after trimming. Measure each
+      position from the wall's bottom left corner, and not from the panel before it.
+
+      step  panel  left  bottom  width  height  lenses
+         1  r1c1   0.00    0.00   4.00    3.00       4
+         2  r1c2   4.00    0.00   4.00    3.00       4
+         3  r1c3   8.00    0.00   4.00    3.00       4
+         4  r2c1   0.00    3.00   4.00    3.00       4
+         5  r2c2   4.00    3.00   4.00    3.00       4
+         6  r2c3   8.00    3.00   4.00    3.00       4
+
+      """
+    job = "plan --views 2 --dpi 254 --pitch 1 --wall 12x6"
+    expect run_command("{job} --panels 3x2 --bleed 10") == CommandResult { stdout: expected }
   })
 }
 
