@@ -22,6 +22,7 @@ None.
     it's given below.
 11. Every dot of bleed is the dot that the unsplit picture has at that place on the wall.
 12. Without `--bleed`, or with 0, the plan and every file have no trace of the option, byte for byte.
+13. A sheet of the size to order covers any panel's whole frame, with a lens to spare across.
 
 ## Other rules
 - Panels touch. Nothing is left out for a gap or a frame.
@@ -29,8 +30,12 @@ None.
   bleed ends, so the frame, the crop marks and the label move out. Crop marks stay in line with the cuts.
 - The picture has as many whole lenses as fit on the wall, so it can be up to a lens narrower.
 - Columns share those lenses as evenly as they can. A panel can be up to a lens wider or narrower than
-  its share of the wall, so order sheets by the plan's sizes. Aiming draws every cut toward the spot, so
-  the outer columns can be wider still, and can hold more real lenses than the table gives them.
+  its share of the wall. Aiming draws every cut toward the spot, so the outer columns can be wider still,
+  and can hold more real lenses than the table gives them.
+- Order sheets by the "Order" line, which the plan and mounting.txt have just before their first blank
+  line. Its width is the widest frame's, plus a lens of the measured spacing rounded up to whole dots. Its
+  height is the tallest frame's. Each is then rounded up to whole mm. A frame goes around the bleed, and
+  reaches 13 * ceil(dpi / 50) dots beyond it.
 - On an aimed wall, the measured spacing is the stripes'. With depth = thickness / index, real lens
   boundary n is at spot + (n * spacing - spot) * distance / (distance + depth). Only the cuts between
   columns move there, and not the picture's two outer edges.

@@ -713,15 +713,19 @@ test "a bleed changes no print if it's 0, or if there's no seam" with scenarios 
   })
 }
 
-test "a bleed adds just its line to mounting.txt" with scenarios {
-  (bleed, line) = each((0, ""), (1, "Bleed    1.02 mm past each seam\n"))
-  aiming = each("", close_up)
+test "a bleed changes just its own lines of mounting.txt, and the sheets' size" with scenarios {
+  (aiming, size, larger) = each(("", "37 x 17", "38 x 18"), (close_up, "36 x 17", "37 x 18"))
   with_tool(() => {
     job = "weave a b c {small_job} --panels 2x2 {aiming}"
     expect run_command("{job} -o plain") == CommandResult {}
-    expect run_command("{job} --bleed {bleed} -o job") == CommandResult {}
+    expect run_command("{job} --bleed 0 -o zero") == CommandResult {}
+    expect run_command("{job} --bleed 1 -o job") == CommandResult {}
     plain = read_file("plain/mounting.txt") else panic("it's missing")
-    expect read_file("job/mounting.txt") == plain.replace("\nMount the", "{line}\nMount the")
+    expect read_file("zero/mounting.txt") == plain
+
+    order = "Order    sheets of at least"
+    expected = plain.replace("{order} {size}", "Bleed    1.02 mm past each seam\n{order} {larger}")
+    expect read_file("job/mounting.txt") == expected
   })
 }
 

@@ -28,6 +28,11 @@ pub spec fn Area.overlaps(self, other: Area) -> Bool {
     and other.top < @top + @height
 }
 
+pub spec fn Area.is_within(self, other: Area) -> Bool {
+  other.left <= @left <= other.left + other.width - @width
+    and other.top <= @top <= other.top + other.height - @height
+}
+
 pub fn Area.grown(self, dots: Size) -> Area {
   Area {
     left: @left - dots,

@@ -34,6 +34,11 @@ pub fn trim_area(panel: Panel, dpi: Dpi) -> Area {
   }
 }
 
+// All that's inside the frame's outer edge. A lens sheet has to cover it to be aligned.
+pub fn framed_area(panel: Panel, dpi: Dpi) -> Area {
+  picture_area(panel, dpi).grown(frame_end * page.cell_size(dpi))
+}
+
 // `step` is the panel's place in the mounting order, counted from 0.
 pub fn lay_out(wall: Wall, panel: Panel, step: Int) -> Page {
   // Every panel of a wall is within these, which leave room for the frame's positions.
@@ -53,6 +58,7 @@ pub fn lay_out(wall: Wall, panel: Panel, step: Int) -> Page {
   // The first four marks are the frame, whose lines are in step with the lenses of the whole wall.
   claim result.marks.size >= 12
   claim every side in result.marks[..4] { spans(side.area, clear) }
+  claim every side in result.marks[..4] { side.area.is_within(framed_area(panel, wall.dpi)) }
   claim every side in result.marks[..4] {
     every x in 0..side.area.width {
       dot = panel.across.start + side.area.left + x - kept.left

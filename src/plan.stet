@@ -16,13 +16,15 @@ pub fn panel_name(panel: Panel) -> Text { "r{panel.row + 1}c{panel.column + 1}" 
 
 pub fn describe(wall: Wall) -> Text {
   (width, height, dpi) = (wall.width(), wall.height, wall.dpi)
+  sheet = sheet_size(wall)
   aiming = if wall.aim is some(aim) { describe_aim(aim, wall.stripes.pitch, dpi) } else { "" }
   bleed = if wall.bleed > 0 { describe_bleed(wall.bleed, dpi) } else { "" }
   """
     Picture  {millimeters(width, dpi)} x {millimeters(height, dpi)} mm, {width} x {height} dots at {dpi} dpi
     Lenses   {wall.lenses}, each {dots_text(wall.stripes.pitch, 1)} dots wide
     Views    {wall.stripes.views}, each with {dots_text(wall.stripes.pitch, wall.stripes.views)} dots per lens
-    {aiming}{bleed}
+    {aiming}{bleed}Order    sheets of at least {sheet.width} x {sheet.height} mm, with the ridges upright
+
     Mount the panels in this order. Lengths are in mm, after trimming. Measure each
     position from the wall's bottom left corner, and not from the panel before it.
 
@@ -49,6 +51,32 @@ fn describe_aim(aim: Aim, pitch: Pitch, dpi: Dpi) -> Text {
 
 fn describe_bleed(bleed: Dots, dpi: Dpi) -> Text {
   "Bleed    {millimeters(bleed, dpi)} mm past each seam\n"
+}
+
+// In whole millimeters.
+data SheetSize { width: Int, height: Int }
+
+// The whole dots that are left of a length after `dots` of it. An inch is 254/10 mm.
+spec fn dots_to_spare(mm: Int, dots: Int, dpi: Dpi) -> Int { (mm * 10 * dpi).floor_div(254) - dots }
+
+// The spare lens lets a sheet slide into step.
+fn sheet_size(wall: Wall) -> SheetSize {
+  // It covers any panel's whole frame, with a lens to spare across.
+  claim every panel in wall.mounting_order() {
+    frame = panel_page.framed_area(panel, wall.dpi)
+    pitch = wall.stripes.pitch
+    dots_to_spare(result.width, frame.width, wall.dpi) * pitch.lenses >= pitch.dots
+      and dots_to_spare(result.height, frame.height, wall.dpi) >= 0
+  }
+
+  frames = wall.mounting_order().map(panel => panel_page.framed_area(panel, wall.dpi))
+  widest = frames.map(frame => frame.width).max() else panic("there's a panel")
+  tallest = frames.map(frame => frame.height).max() else panic("there's a panel")
+  lens = wall.stripes.pitch.dots.ceil_div(wall.stripes.pitch.lenses)
+  SheetSize {
+    width: units.millimeters_to_cover(widest + lens, wall.dpi),
+    height: units.millimeters_to_cover(tallest, wall.dpi),
+  }
 }
 
 fn rounded<D: Decimal>(numerator: i128, denominator: i128) -> D {

@@ -54,6 +54,12 @@ pub fn dots_to_cover(bleed: Bleed, dpi: Dpi) -> Dots {
   (bleed.units * dpi).ceil_div(micrometers_per_inch)
 }
 
+pub fn millimeters_to_cover(dots: Dots, dpi: Dpi) -> Int {
+  claim (result - 1) * 10 * dpi < dots * 254 <= result * 10 * dpi
+
+  (dots * micrometers_per_inch).ceil_div(1000 * dpi)
+}
+
 pub fn whole_lenses_in(length: Millimeters, pitch: Pitch, dpi: Dpi) -> Lens {
   require pitch.lenses <= pitch.dots
   claim result * pitch.dots * 25_400_000 <= length.units * dpi * pitch.lenses
