@@ -9,6 +9,11 @@ from pathlib import Path
 
 WEAVE = "weave red.ppm blue.ppm --dpi 50 --lpi 20 --wall 1000x1000 --panels 300x300"
 CALIBRATE = "calibrate --dpi 1440 --lpi 40 --strips 100 --length 1200"
+
+# These can run to their ends, and write about 2 GB each.
+SHORT_WEAVE = "weave red.ppm blue.ppm --dpi 600 --lpi 40.12 --wall 1500x600 --panels 20x4"
+SHORT_CALIBRATE = "calibrate --dpi 600 --lpi 40.12 --strips 100 --length 1200"
+
 RED = b"P6 1 1 255 \xff\0\0"
 
 # With the long name, the panels are written one at a time.
@@ -47,6 +52,17 @@ def write_view(at, data):
         file.write(data)
 
 
+def unfinished(name):
+    [path] = Path("jobs").rglob(name)
+    return path
+
+
+def empty(path):
+    while path.stat().st_size == 0:
+        time.sleep(0.001)
+    os.truncate(path, 0)
+
+
 Path("blue.ppm").write_bytes(b"P6 1 1 255 \0\0\xff")
 Path("jobs").mkdir()
 
@@ -55,6 +71,18 @@ for name in NAMES:
     assert ended == (1, 'interlace: "red.ppm": it has changed since it was read\n'), ended
     ended = interrupt(WEAVE, name, "r1c20.tif", lambda _: os.truncate("red.ppm", 12))
     assert ended == (1, 'interlace: "red.ppm": it\'s cut short\n'), ended
+
+# strips.tif is still being written when it's lost.
+for job, begun, victim in [
+    (SHORT_WEAVE, "r1c17.tif", "r1c1.tif"),
+    (SHORT_CALIBRATE, "strips.tif", "strips.tif"),
+]:
+    for name in NAMES:
+        lost = f"interlace: couldn't create jobs/{name}: {victim} was"
+        ended = interrupt(job, name, begun, lambda _: unfinished(victim).unlink())
+        assert ended == (1, f"{lost} removed while the job ran\n"), ended
+        ended = interrupt(job, name, begun, lambda _: empty(unfinished(victim)))
+        assert ended == (1, f"{lost} changed in size while the job ran\n"), ended
 
 for job, first_file in [(WEAVE, "mounting.txt"), (WEAVE, "r1c20.tif"), (CALIBRATE, "strips.tif")]:
     for name, number in itertools.product(NAMES, SIGNALS):
