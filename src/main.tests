@@ -3,7 +3,9 @@ import server/scenarios {
   CommandResult, check_all_or_nothing, check_concurrent, main_host, read_file, read_file_bytes,
   run_command, write_file,
 }
+import io
 import shlex
+import sim
 import ./font
 import ./model { Model, View, noise }
 import ./prints { Print }
@@ -972,6 +974,74 @@ test "whenever Ctrl-C comes, a job is either finished or leaves nothing" with sc
 }
 
 fn files_on_disk() -> List<Text> { main_host().edit_disk(disk => disk.files.keys().sorted()) }
+
+table Saver | command: Str                                        | files: [Str] {
+  weave     | "weave a b --dpi 50 --lpi 10 --wall 6x1 --panels 2x1" | ["mounting.txt", "r1c1.tif", "r1c2.tif"]
+  calibrate | "calibrate --dpi 10 --lpi 2 --strips 1 --length 10" | ["instructions.txt", "strips.tif"]
+}
+
+type Loss = removed | emptied | shortened
+
+test "whichever file is lost, and whenever, until all are written, the job fails" with scenarios {
+  (saver, loss) = (each(Saver.all), each(Loss.all))
+  victim = saver.files[each(0..saver.files.size)]
+  out: Text = if each(true, false) { "job" } else { "x".repeat(250) }
+  with_tool(() => {
+    // The simulated disk is in memory, and a thorough run also tries much larger numbers.
+    main_host().edit_disk(disk => { disk.free_bytes = 10_000_000 })
+    expect run_command("{saver.command} -o whole") == CommandResult {}
+    before = files_on_disk()
+
+    // The loss comes before each file operation in turn, up to the first after the last write.
+    var operation = 0, losses = 0
+    loop {
+      operation += 1
+      (ended, some((was_written, was_lost))) = sim.pause_at_file_operation(
+        operation,
+        1m,
+        () => run_command("{saver.command} -o {out}"),
+        _ => (saver.files.all(name => is_written(name)), lose(victim, loss)),
+      ) else panic("the job ended before its files were written")
+
+      if was_lost {
+        expect ended.exit_code == 1 and ended.stderr.starts_with("interlace: couldn't create ")
+        losses += 1
+      } else {
+        expect ended == CommandResult {}
+        io.remove_tree("./{out}")
+      }
+
+      expect files_on_disk() == before and not main_host().edit_disk(disk => disk.is_folder(out))
+      if was_written { break }
+    }
+
+    expect losses > 0
+  })
+}
+
+fn unfinished_path(name: Str) -> Text? {
+  files_on_disk().first_where(path => path.starts_with(".") and path.ends_with("/{name}"))
+}
+
+fn is_written(name: Str) -> Bool {
+  unfinished_path(name) is some(path) and read_file_bytes(path) == read_file_bytes("whole/{name}")
+}
+
+// Returns whether a running job had anything in that file to lose.
+fn lose(name: Str, loss: Loss) -> Bool {
+  path = unfinished_path(name) else return false
+  main_host().edit_disk(disk => {
+    edit bytes = disk.files.get(path) else panic("it was just listed")
+    had = bytes.size
+    match loss {
+      :removed => _ = disk.files.swap_remove(path)
+      :emptied => bytes.clear()
+      :shortened => _ = bytes.pop()
+    }
+
+    loss is :removed or had > 0
+  })
+}
 
 test "two jobs that race for one folder don't mix their panels" with scenarios {
   with_tool(
