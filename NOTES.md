@@ -60,6 +60,8 @@ None.
   last line seems to go on, as with CR LF, which has its own message.
 - A job fails if a view's size or modification time changes before its last panel is woven. A view
   that's removed, or has another file renamed over it, is woven as it was when the job began.
+- `weave` and `calibrate` exit 1 and save nothing if one of their files is removed or changes size while
+  they run. The error names the first such file. An empty folder that was already at `--out` stays.
 - `--out` has to be a new or empty folder in one that exists, and can't be `.` or a link.
 - Ctrl-C, SIGTERM or SIGHUP stops a job, removes what it has written, and ends the program by that
   signal. If the job was all but done, its folder may be there, complete.
@@ -71,5 +73,3 @@ None.
   strips.
 - Memory grows with a panel's width in dots: about 36 MB for a single 100 m panel at 1440 dpi. Each
   panel that's being written needs its own.
-- Panels are written one at a time, which is slower, if `--out` has a very long name, or if a killed
-  run's leftover was copied or opened to other users.

@@ -1,4 +1,5 @@
-// The unfinished folder of a `file_trees.save_tree_with`, opened so that it can be filled quickly.
+// The unfinished folder of a `file_trees.save_tree_with`, opened so that it can be filled quickly,
+// and checked before it's put in place.
 //
 // Nearly all of a job's time is the kernel's and the disk's. A TreeWriter fills one file at a time,
 // and leaves the disk idle until the cache is full. Through a Draft, several files are filled at
@@ -7,10 +8,11 @@
 import cores
 import error
 import file_details
+import file_trees
 import io
-import system { Disk, FsError }
+import system { At, Disk, FolderAccess, Fs, FsError }
 import tasks
-import unix { FileInfo, Process }
+import unix { FileControl, Process }
 
 // This many can keep a fast disk busy, and more would only take memory.
 const max_writers = 8
@@ -23,30 +25,67 @@ const sync_interval = 10ms
 
 pub type Draft { folder: io.Folder }
 
-// Finds the draft of `out`, to which nothing has been added. Returns none unless it's in its usual
-// place, which it isn't if `out` has a very long name, or an earlier run's is in the way.
-//
-// A killed run's leftover can have the same name and the same files. So `add_first_file`, which is
-// always called, has to add one through the save, and the draft is the folder in which it appears.
-pub fn Draft.find<E>(out: Path, add_first_file: fn() fails E) -> Draft? {
-  candidate = empty_folder_in_usual_place(out)
-  add_first_file()
-  folder = try take candidate
-  names = folder.list_names() catch io.Error(_) { return none }
-  if names.size == 1 { Draft { folder } } else { none }
+// A file that was added to a draft, and how many bytes it was given.
+pub data Added { name: Text, size: Int }
+
+// Saves the files that `fill` adds as the folder `out`. It has to return them all.
+pub fn save<E>(
+  out: Path,
+  options: system.TreeOptions,
+  fill: fn(Draft) -> List<Added> fails E | error.Error,
+) {
+  // allow(bypassed-provider): It only watches, and leaves every call as it was.
+  with NewestFolder = FolderNote {}, Fs = FolderWatcher {} {
+    file_trees.save_tree_with(out, options, (edit _tree) => {
+      draft = Draft.open() catch io.Error(e) { fail e.reason.error() }
+      files = fill(draft)
+      draft.check(files) catch io.Error(e) { fail e.reason.error() }
+    })
+  }
 }
 
-fn empty_folder_in_usual_place(out: Path) -> io.Folder? {
-  name = concat([".partial-tree-of-", (try out.name()).bytes])
-  :ok(parent) = FileInfo.open_parent(out, :manage) else return none
-  :ok(handle) = Disk.open(parent.entry(name), :manage, :private) else return none
-  {
-    stage = file_details.folder_of(io.File.of(handle, name.utf8_lossy()))
-    [only] = stage.list().filter(entry => entry.stat.kind is :folder) else return none
-    folder = stage.subfolder(only.name)
-    if folder.list_names().is_empty() { folder } else { none }
-  } catch io.Error(_) {
-    none
+// A save doesn't say where its unfinished folder is, and the name can't be worked out if `out` is
+// very long or a killed run's leftover is in the way. But it's the last folder that the save makes.
+port NewestFolder {
+  note(at: At)
+  place() -> At?
+}
+
+shared type FolderNote { at: At? = none }
+
+FolderNote is NewestFolder {
+  fn note(edit self, at: At) { @at = at }
+  fn place(self) -> At? { @at }
+}
+
+type FolderWatcher {}
+
+FolderWatcher is Fs {
+  forward begin, read, write, list, list_with_stat, stat_path, prefetch, mkdir_above, rename, remove
+
+  fn mkdir(self, at: At, access: FolderAccess) -> Fs.mkdir {
+    NewestFolder.note(at)
+    Fs.mkdir(at, access)
+  }
+}
+
+fn Draft.open() -> Draft {
+  at = NewestFolder.place() else panic("a save makes its folder before it's filled")
+  match Disk.open(at, :manage, :private) {
+    :ok(handle) => Draft { folder: file_details.folder_of(io.File.of(handle, "the draft")) }
+    :failed(reason) => fail reason.error()
+  }
+}
+
+// Fails if another program has removed any of the files, or changed its size.
+fn Draft.check(self, files: [Added]) {
+  // Waiting for the disk comes first, so that little time passes before the folder is in place.
+  @folder.sync_tree()
+  for file in files {
+    found = @folder.stat(file.name) else fail file_error(file.name, :missing)
+    if found.size != file.size {
+      fail error.other("{file.name} was changed in size while the job ran")
+    }
   }
 }
 
@@ -62,36 +101,69 @@ pub fn writer_count(files: Size, open_inputs: Size) -> Int {
 }
 
 // Calls `write` for each of `count` files of about one size, with a thread for each writer.
-pub fn write_together<E: Copy>(count: Size, writers: Int, write: concurrent fn(Int) fails E) {
+pub fn write_together<E: Copy>(
+  count: Size,
+  writers: Int,
+  write: concurrent fn(Int) -> Added fails E,
+) -> List<Added> {
   require writers >= 1
 
-  cores.each(writers, writer => {
-    for index in writer..count by writers { write(index) }
-  })
+  with Finished = FileList {} {
+    cores.each(writers, writer => {
+      for index in writer..count by writers { Finished.add(write(index)) }
+    })
+
+    Finished.all()
+  }
 }
 
-// Does what `TreeWriter.add_file` does, and fails in the same words, but has no buffer.
+type FileList { files: List<Added> = [] }
+
+fn FileList.add(edit self, take file: Added) { @files.push(file) }
+fn FileList.all(self) -> List<Added> { @files }
+
+locked port Finished = FileList { add, all }
+
+// Does what `TreeWriter.add_file` does, but has no buffer. It appends, so that a file that's cut
+// short on the way stays short, and isn't filled out with zeros.
 pub fn Draft.add_file<E>(
   self,
   name: Str,
   fill: fn(fn([u8]) fails error.Error) fails E | error.Error,
-) {
-  file = @folder.create_new(name, replacing: none, mode: 0o666) catch e { fail e.reason.error() }
-  _ = tasks.all(
+) -> Added {
+  file = match FileControl.open_append(@folder.handle.entry(name), 0o666) {
+    :ok(handle) => io.File.of(handle, name)
+    :failed(reason) => fail reason.error()
+  }
+
+  (size, _) = tasks.all(
     () => {
       var size = 0
       fill(bytes => {
-        file.write_at(size, bytes) catch e { fail e.reason.error() }
+        if FileControl.append(file.handle, bytes) is :failed(reason) {
+          fail file_error(name, reason)
+        }
+
         size += bytes.size
         if not tasks.yield_now() { fail FsError.canceled.error() }
       })
 
       tasks.cancel_siblings()
+      size
     },
-    () => keep_syncing(file) catch e { fail e.reason.error() },
+    () => keep_syncing(file) catch e { fail file_error(name, e.reason) },
   )
 
-  file.close() catch e { fail e.reason.error() }
+  file.close() catch e { fail file_error(name, e.reason) }
+  Added { name, size }
+}
+
+fn file_error(name: Str, reason: FsError) -> error.Error {
+  if reason is :missing {
+    error.other("{name} was removed while the job ran")
+  } else {
+    reason.error()
+  }
 }
 
 // A sync that has begun is always waited for, since no later one would report what it lost.

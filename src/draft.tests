@@ -1,30 +1,46 @@
-import file_trees
 import system { FakeDisk }
 import unix { FakeProcess, Process }
 
 with Fs, Disk, FileInfo, FileControl = FakeDisk.new(), Process = FakeProcess.new()
 
-fn save_by_draft<E>(out: Path, fill: fn(Draft) fails E | error.Error) {
-  file_trees.save_tree_with(out, system.TreeOptions { max_total_bytes: 100 }, (edit tree) => {
-    expect Draft.find(out, () => {}) is none
-    found = Draft.find(out, () => tree.add_file("first", add => add("1")))
-    fill(found else fail error.other("no draft was found"))
+fn save_by_draft<E>(out: Path, fill: fn(Draft) -> List<Added> fails E | error.Error) {
+  save(out, system.TreeOptions { max_total_bytes: 100 }, draft => {
+    [draft.add_file("first", add => add("1"))] + fill(draft)
   })
 }
 
 test "a leftover in the usual place isn't taken for a draft that's somewhere else" {
   leftover: Path = ".partial-tree-of-job/.partial-tree-1"
   io.make_folders(leftover)
-  for name in ["first", "second"].first_items(each(0..=2)) { io.save("{leftover}/{name}", "1") }
-  file_trees.save_tree_with("other", system.TreeOptions { max_total_bytes: 100 }, (edit tree) => {
-    expect Draft.find("job", () => tree.add_file("first", add => add("1"))) is none
-  })
+  names = ["first", "second"].first_items(each(0..=2))
+  for name in names { io.save("{leftover}/{name}", "left") }
+  save_by_draft("job", _ => [])
+  expect io.list_names("job") == ["first"] and io.read_text("job/first") == "1"
+  expect io.list_names(leftover) == names.map(name => "{name}")
+  for name in names { expect io.read_text("{leftover}/{name}") == "left" }
+}
 
-  expect io.list_names("other") == ["first"]
+test "the draft is found on a disk that has no modes, or can't rename without replacing" {
+  Disk.fixed_mode = if each(true, false) { 0o777 } else { none }
+  Disk.supports_new_renames = each(true, false)
+  save_by_draft("job", _ => [])
+  expect io.list_names(".") == ["job"] and io.read_text("job/first") == "1"
+}
+
+test "a file that's emptied while it's still being written fails the save" {
+  expect save_by_draft("job", draft => [
+    draft.add_file("last", add => {
+      add("one ")
+      draft.folder.open_to_write("last").resize(0) catch e { panic("the fake disk works: {e}") }
+      add("two")
+    }),
+  ]) fails error.Error { .. }
+
+  expect io.list_names(".").is_empty()
 }
 
 // Takes long enough for each piece but the last to be synced on the way.
-fn add_slowly(draft: Draft, name: Str) {
+fn add_slowly(draft: Draft, name: Str) -> Added {
   draft.add_file(name, add => {
     for piece in ["one ", "two ", name] {
       _ = tasks.sleep(2 * sync_interval)
@@ -55,10 +71,12 @@ test "a sync that fails on the way fails the save, though later ones would work"
 }
 
 test "a file that fails as it's closed fails the save" {
-  expect save_by_draft("job", draft => draft.add_file("last", add => {
-    add("bytes")
-    Disk.close.answer_next(:failed(:busy))
-  })) fails error.Error { code: "busy", .. }
+  expect save_by_draft("job", draft => [
+    draft.add_file("last", add => {
+      add("bytes")
+      Disk.close.answer_next(:failed(:busy))
+    }),
+  ]) fails error.Error { code: "busy", .. }
 
   expect io.list_names(".").is_empty()
 }

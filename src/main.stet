@@ -2,12 +2,12 @@
 
 import cli
 import error
-import file_trees { TreeWriter }
+import file_trees
 import io
 import sockets
 import system
 import ./calibration
-import ./draft { Draft }
+import ./draft { Added, Draft }
 import ./options { Calibrate, Command }
 import ./picture { Picture }
 import ./plan
@@ -17,9 +17,9 @@ import ./weave
 claim never uses files except [
   files.read,
   file_trees.save_tree_with,
-  TreeWriter.add_file,
-  Draft.find,
+  Draft.open,
   Draft.add_file,
+  Draft.check,
 ]
 
 // No save replaces a folder that has anything in it, or skips its syncs.
@@ -34,7 +34,7 @@ const cleanup_time = 30s
 
 // Everything is saved through here. The folder appears whole or not at all, and has to be new or
 // empty, so that panels from two jobs can never be mixed up.
-fn save_folder<E>(out: cli.File, fill: fn(edit TreeWriter) fails E | error.Error) {
+fn save_folder<E>(out: cli.File, fill: fn(Draft) -> List<Added> fails E | error.Error) {
   options = system.TreeOptions {
     max_total_bytes: system.no_limit,
     max_entries: system.no_limit,
@@ -44,7 +44,7 @@ fn save_folder<E>(out: cli.File, fill: fn(edit TreeWriter) fails E | error.Error
 
   // A signal cancels the save, which then removes its hidden, unfinished folder.
   (_, received) = sockets.until_signal([:int, :term, :hup], cleanup_time, () => {
-    file_trees.save_tree_with(out.path(), options, fill) catch error.Error(e) {
+    draft.save(out.path(), options, fill) catch error.Error(e) {
       fail error.other("couldn't create {out}: {e.text()}")
     }
   })
@@ -55,10 +55,10 @@ fn save_folder<E>(out: cli.File, fill: fn(edit TreeWriter) fails E | error.Error
 fn calibrate(request: Calibrate) {
   spacings = calibration.spacings_around(request.lpi, request.step, request.strips)
   page = calibration.strips_page(spacings, request.length, request.dpi)
-  save_folder(request.out, (edit folder) => {
-    folder.add_file("strips.tif", add => page.write(add))
-    folder.add_file("instructions.txt", add => add(calibration.instructions))
-  })
+  save_folder(request.out, folder => [
+    folder.add_file("strips.tif", add => page.write(add)),
+    folder.add_file("instructions.txt", add => add(calibration.instructions)),
+  ])
 }
 
 fn run(command: Command) {
@@ -69,10 +69,7 @@ fn run(command: Command) {
       wall = job.lay_out(files.size)
       views = files.map(file => Picture.open(file.path()))
       names: List<Text> = files.map(file => file.text())
-      save_folder(
-        request.out,
-        (edit folder) => weave.add_job(edit folder, request.out.path(), wall, views, names),
-      )
+      save_folder(request.out, folder => weave.add_job(folder, wall, views, names))
     }
   }
 }

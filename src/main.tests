@@ -732,7 +732,7 @@ test "a bleed changes just its own lines of mounting.txt, and the sheets' size" 
 }
 
 test "each print is labeled with its own name and step" with scenarios {
-  // With the long name, the panels are written one at a time.
+  // With the long name, the unfinished folder isn't in its usual place.
   out: Text = if each(true, false) { "job" } else { "x".repeat(250) }
   with_tool(() => {
     expect run_command("weave a b --dpi 50 --lpi 10 --wall 150x2 --panels 3x2 -o {out}")
@@ -933,7 +933,7 @@ test "whatever fails, a job's folder is complete or isn't there" with scenarios 
   with_tool(() => check_all_or_nothing("weave a b {small_job} --panels 2x1 -o job"))
 }
 
-test "a calibration, or a job that's written a panel at a time, is all or nothing" with scenarios {
+test "a calibration, or a job with a very long name, is all or nothing" with scenarios {
   command: Text = if each(true, false) {
     "calibrate --dpi 50 --lpi 10 --strips 2 --length 10 -o strips"
   } else {
@@ -1062,7 +1062,7 @@ test "a disk that fills up is reported, and nothing is saved" with scenarios {
   })
 }
 
-test "a folder whose draft can't be found gets the same files" with scenarios {
+test "a folder with a very long name gets the same files" with scenarios {
   with_tool(() => {
     long_name = "x".repeat(250)
     for out in ["job", long_name] {

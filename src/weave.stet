@@ -1,8 +1,7 @@
 // Fills a job's folder with a print for each panel, and the page that says how to mount them.
 
-import file_trees { TreeWriter }
 import ./blocks { Blocks, block_bytes }
-import ./draft { Draft }
+import ./draft { Added, Draft }
 import ./page { Area, Page }
 import ./panel_page
 import ./picture { Picture }
@@ -14,24 +13,20 @@ import ./weaver { Weaver }
 
 const mounting_name = "mounting.txt"
 
-// `folder` is being saved as `out`. `names` has each view's name as it was typed, which its Path
-// doesn't always keep.
-pub fn add_job(edit folder: TreeWriter, out: Path, wall: Wall, views: [Picture], names: [Text]) {
+// `names` has each view's name as it was typed, which its Path doesn't always keep.
+pub fn add_job(folder: Draft, wall: Wall, views: [Picture], names: [Text]) -> List<Added> {
   require names.size == views.size
 
   instructions = plan.instructions(wall.dpi, wall.aim)
   mounting = "{plan.describe(wall)}\n{plan.list_views(names)}\n{instructions}"
+  mounting_file = folder.add_file(mounting_name, add => add(mounting))
   panels = wall.mounting_order()
-  if Draft.find(out, () => folder.add_file(mounting_name, add => add(mounting))) is some(found) {
-    draft.write_together(panels.size, draft.writer_count(panels.size, views.size), step => {
-      panel = panels[step]
-      found.add_file(print_name(panel), write => write_print(wall, panel, step, views, write))
-    })
-  } else {
-    for step, panel in panels {
-      folder.add_file(print_name(panel), write => write_print(wall, panel, step, views, write))
-    }
-  }
+  prints = draft.write_together(panels.size, draft.writer_count(panels.size, views.size), step => {
+    panel = panels[step]
+    folder.add_file(print_name(panel), write => write_print(wall, panel, step, views, write))
+  })
+
+  [mounting_file] + prints
 }
 
 fn print_name(panel: Panel) -> Text { "{plan.panel_name(panel)}.tif" }

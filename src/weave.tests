@@ -57,10 +57,10 @@ test "a view that's cut short in mid-job fails the job" {
   io.open_to_write("view.ppm").resize(16)
   stripes = Stripes(Pitch { dots: 5, lenses: 2 }, 2)
   wall = Wall(stripes, 50, WallSize { width: 20, height: 5 }, Grid { columns: 2, rows: 1 })
-  expect file_trees.save_tree_with(
+  expect draft.save(
     out,
     system.TreeOptions { max_total_bytes: 1_000_000 },
-    (edit folder) => add_job(edit folder, out, wall, views, ["view.ppm", "view.ppm"]),
+    folder => add_job(folder, wall, views, ["view.ppm", "view.ppm"]),
   ) fails picture.BadPicture { problem: :cut_short, .. }
   expect io.list_names(".") == ["view.ppm"]
 }
@@ -72,10 +72,10 @@ test "a view that's overwritten in mid-job fails the job" {
   io.open_to_write("view.ppm").write_at(11, "cccddd")
   stripes = Stripes(Pitch { dots: 5, lenses: 2 }, 2)
   wall = Wall(stripes, 50, WallSize { width: 20, height: 5 }, Grid { columns: 2, rows: 1 })
-  expect file_trees.save_tree_with(
+  expect draft.save(
     "job",
     system.TreeOptions { max_total_bytes: 1_000_000 },
-    (edit folder) => add_job(edit folder, "job", wall, views, ["view.ppm", "view.ppm"]),
+    folder => add_job(folder, wall, views, ["view.ppm", "view.ppm"]),
   ) fails io.Error { reason: :changed, .. }
   expect io.list_names(".") == ["view.ppm"]
 }

@@ -16,7 +16,7 @@ SHORT_CALIBRATE = "calibrate --dpi 600 --lpi 40.12 --strips 100 --length 1200"
 
 RED = b"P6 1 1 255 \xff\0\0"
 
-# With the long name, the panels are written one at a time.
+# With the long name, the unfinished folder isn't in its usual place.
 NAMES = ["job", "x" * 250]
 
 SIGNALS = [signal.SIGINT, signal.SIGTERM, signal.SIGHUP]
@@ -74,13 +74,15 @@ for name in NAMES:
 
 # strips.tif is still being written when it's lost.
 for job, begun, victim in [
-    (SHORT_WEAVE, "r1c17.tif", "r1c1.tif"),
+    (SHORT_WEAVE, "r2c1.tif", "r1c1.tif"),
     (SHORT_CALIBRATE, "strips.tif", "strips.tif"),
 ]:
     for name in NAMES:
-        lost = f"interlace: couldn't create jobs/{name}: {victim} was"
-        ended = interrupt(job, name, begun, lambda _: unfinished(victim).unlink())
-        assert ended == (1, f"{lost} removed while the job ran\n"), ended
+        lost = f"interlace: couldn't create jobs/{name}: \"{victim}\" was"
+
+        # If the file is still open, Stet's runtime adds lines of its own before the program's.
+        code, message = interrupt(job, name, begun, lambda _: unfinished(victim).unlink())
+        assert code == 1 and message.endswith(f"{lost} removed while the job ran\n"), (code, message)
         ended = interrupt(job, name, begun, lambda _: empty(unfinished(victim)))
         assert ended == (1, f"{lost} changed in size while the job ran\n"), ended
 
