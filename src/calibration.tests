@@ -54,3 +54,34 @@ test "no strip or label covers another, or leaves the page" (dpi: Dpi) {
     )
   }
 }
+
+// Returns the label of the strip with the fewest dark bands, and whether it's the first or the
+// last.
+fn best_strip(sheet: Lpi, around: Lpi, step: LpiStep) -> (Lpi, Bool) {
+  labels = spacings_around(around, step, 21)
+  best = labels.find_min_by(label => (label.units - sheet.units).abs()) else panic("there are 21")
+  (labels[best], best == 0 or best == 20)
+}
+
+// How many millionths of an lpi a sheet is from the 40 that it's sold as.
+type Offset = Int where -200_000 <= it <= 200_000
+type PanelWidth = Int where 150 <= it <= 100_000
+
+test "whoever follows the instructions is within a tenth of a lens across a panel" (
+  offset: Offset,
+  mm: PanelWidth,
+) {
+  sheet = Lpi.of(units.Exact.units(40_000_000 + offset)) else never
+  step = LpiStep.of(units.Exact.units((3_000_000 + mm / 2) / mm)) else never
+  is_told_to_go_on = instructions.contains("best is the first or the last, calibrate again")
+
+  var label = best_strip(sheet, 40, 0.02).0
+  loop {
+    (best, is_at_an_end) = best_strip(sheet, label, step)
+    label = best
+    if not (is_at_an_end and is_told_to_go_on) { break }
+  }
+
+  // The panel is mm / 25.4 inches wide, and the label is out by this many millionths in each.
+  expect (label.units - sheet.units).abs() * mm <= 2_540_000
+}
