@@ -15,6 +15,9 @@ pub const instructions = """
   as a panel and --step as 3 divided by that length. For 1200 mm panels, that's
   --length 1200 --step 0.0025. Use the second round's label for the wall.
   Round the step to six decimals. Note how far away you stood, for --distance.
+  If no strip turns all at once, the best is the one with the fewest dark bands. If the
+  best is the first or the last, calibrate again around its label, with the same --length
+  and --step, until it's neither.
 
   """
 
