@@ -729,7 +729,10 @@ test "a bleed changes just its own lines of mounting.txt, and the sheets' size" 
     expect read_file("zero/mounting.txt") == plain
 
     order = "Order    sheets of at least"
-    expected = plain.replace("{order} {size}", "Bleed    1.02 mm past each seam\n{order} {larger}")
+    warning = "The margin starts where the bleed ends, so find the cuts by the crop marks alone."
+    expected = plain
+      .replace("{order} {size}", "Bleed    1.02 mm past each seam\n{order} {larger}")
+      .replace("where the marks are.\n2. ", "where the marks are.\n   {warning}\n2. ")
     expect read_file("job/mounting.txt") == expected
   })
 }
