@@ -32,3 +32,27 @@ test "the size to order is the least that covers every frame, with a lens to spa
   expect frames.all(frame => height * dpi * 10 / 254 >= frame.1)
   expect frames.any(frame => (height - 1) * dpi * 10 / 254 < frame.1)
 }
+
+test "the margin leads to every cut, or else the instructions say not to go by it" (
+  dpi: Dpi,
+  bleed: u8,
+  is_aimed: Bool,
+) {
+  wall = draw_wall(dpi, 2, bleed, is_aimed)
+  text = instructions(wall.dpi, wall.aim)
+  if text.contains("find the cuts by the crop marks alone") {
+    expect bleed > 0
+    return
+  }
+
+  // The crop marks end at the margin's edge. A narrow panel's label can go on to the right of it.
+  for panel in wall.mounting_order() {
+    marks = panel_page.lay_out(wall, panel, 0).marks[4..12].map(mark => mark.area)
+    trim = panel_page.trim_area(panel, dpi)
+    right = marks.map(mark => mark.right()).max() else panic("no crop marks")
+    bottom = marks.map(mark => mark.bottom()).max() else panic("no crop marks")
+    for dots in [trim.left, trim.top, right - trim.right(), bottom - trim.bottom()] {
+      expect text.contains("a margin of {millimeters(dots, dpi)} mm ({dots} dots)")
+    }
+  }
+}
