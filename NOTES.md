@@ -28,6 +28,7 @@ None.
 - Panels touch. Nothing is left out for a gap or a frame.
 - A print grows by the bleed that it has on each side. The margin that mounting.txt gives starts where the
   bleed ends, so the frame, the crop marks and the label move out. Crop marks stay in line with the cuts.
+  With a bleed above 0, mounting.txt's step 1 ends by saying to find the cuts by the crop marks alone.
 - The picture has as many whole lenses as fit on the wall, so it can be up to a lens narrower.
 - Columns share those lenses as evenly as they can. A panel can be up to a lens wider or narrower than
   its share of the wall. Aiming draws every cut toward the spot, so the outer columns can be wider still,

@@ -100,11 +100,15 @@ fn quoted(name: Str) -> Text {
   "\"{escaped}\""
 }
 
-pub fn instructions(dpi: Dpi, aim: Aim?) -> Text {
+const bleed_warning =
+  "The margin starts where the bleed ends, so find the cuts by the crop marks alone."
+
+pub fn instructions(dpi: Dpi, aim: Aim?, bleed: Dots) -> Text {
   margin = panel_page.margin(dpi)
+  warning = if bleed > 0 { "\n   {bleed_warning}" } else { "" }
   """
     1. Print each panel at its actual size, with no scaling or smoothing. Its picture has
-       a margin of {millimeters(margin, dpi)} mm ({margin} dots), where the marks are.
+       a margin of {millimeters(margin, dpi)} mm ({margin} dots), where the marks are.{warning}
     {bonding_instruction(aim?.bench)}
     3. Copy the label to the back. It has the panel's name and step, and its arrow points up.
     4. Trim along the inner edges of the crop marks, and mount the panels with no gaps.

@@ -39,7 +39,7 @@ test "the margin leads to every cut, or else the instructions say not to go by i
   is_aimed: Bool,
 ) {
   wall = draw_wall(dpi, 2, bleed, is_aimed)
-  text = instructions(wall.dpi, wall.aim)
+  text = instructions(wall.dpi, wall.aim, wall.bleed)
   if text.contains("find the cuts by the crop marks alone") {
     expect bleed > 0
     return

@@ -17,7 +17,7 @@ const mounting_name = "mounting.txt"
 pub fn add_job(folder: Draft, wall: Wall, views: [Picture], names: [Text]) -> List<Added> {
   require names.size == views.size
 
-  instructions = plan.instructions(wall.dpi, wall.aim)
+  instructions = plan.instructions(wall.dpi, wall.aim, wall.bleed)
   mounting = "{plan.describe(wall)}\n{plan.list_views(names)}\n{instructions}"
   mounting_file = folder.add_file(mounting_name, add => add(mounting))
   panels = wall.mounting_order()
