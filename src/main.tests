@@ -608,8 +608,32 @@ fn trimmed(print: Print) -> List<List<u8>> {
 }
 
 fn between_marks(edge: [u8]) -> (Int, Int) {
-  (some(first), some(last)) = (edge.find('#'), edge.find_last('#')) else panic("no crop marks")
-  (first + 1, last)
+  start = (edge.find_bytes("#.") else panic("no crop marks")) + 1
+  (start, start + (edge[start..].find('#') else panic("only one crop mark")))
+}
+
+table Sliver | views: Int | columns: Int | width: Int | height: Int | job: Str {
+  six        | 12         | 6            | 90         | 47          | "--dpi 600 --lpi 40.12 --wall 4x2 --panels 6x1 --distance 100 --thickness 20"
+  eight      | 6          | 8            | 108        | 10          | "--dpi 254 --pitch 1.2 --wall 10.8x1 --panels 8x1 --distance 100 --thickness 20 --index 1 --spot 1 --bleed 0"
+}
+
+test "an aimed panel can be too narrow to show every view" with scenarios {
+  wall = each(Sliver.all)
+  with_tool(() => {
+    // The simulated disk is in memory, and a thorough run also tries much larger numbers.
+    main_host().edit_disk(disk => { disk.free_bytes = 30_000_000 })
+    write_file("a.ppm", "P6 1 1 255 abc")
+    expect run_command("weave {"a.ppm ".repeat(wall.views)}{wall.job} --out job")
+      == CommandResult {}
+    expect files_on_disk().count(name => name.ends_with(".tif")) == wall.columns
+
+    panels = List.filled_by(wall.columns, column => trimmed(print_at("job/r1c{column + 1}.tif")))
+    for y in 0..wall.height {
+      expect panels.flat_map(panel => panel[y]) == "abc".repeat(wall.width).bytes
+    }
+
+    expect panels.all(panel => panel.size == wall.height)
+  })
 }
 
 test "however the wall is divided, its trimmed panels are the unsplit picture" with scenarios {
