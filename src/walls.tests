@@ -10,7 +10,7 @@ import ./wall { Grid, Wall, WallSize }
 pub fn draw_wall(dpi: Dpi, views: Int, bleed: Int, is_aimed: Bool) -> Wall {
   pitch = Pitch { dots: 7 * views + Sim.below(30), lenses: 7 }
   grid = Grid { columns: 1 + Sim.below(8), rows: 1 + Sim.below(3) }
-  lenses = grid.columns + Sim.below(10)
+  lenses = grid.columns + Sim.below(2) * Sim.below(10)
   size = WallSize {
     width: length_of((lenses * pitch.dots).ceil_div(7), dpi),
     height: length_of(grid.rows + Sim.below(10), dpi),

@@ -6,6 +6,7 @@ import ./model { Model, noise }
 import ./prints { Print }
 import ./stripes { Pitch, Stripes }
 import ./wall { Grid, WallSize }
+import ./walls { draw_wall }
 
 with Fs, Disk, FileInfo, FileControl = FakeDisk.new(), Process = FakeProcess.new()
 
@@ -48,6 +49,40 @@ test "a print is its marks and the model's picture, and nothing else" (dpi: LowD
   var file = List<u8>()
   write_print(wall, panel, step, pictures, bytes => file.extend(bytes))
   expect Print(file) == plain
+}
+
+type ViewCount = Int where 2 <= it <= 60
+type FewDots = Int where 0 <= it <= 5
+
+test "wherever a wall's cuts fall, every panel is printed with its part of the picture" (
+  view_count: ViewCount,
+  bleed: FewDots,
+) {
+  wall = draw_wall(50, view_count, each(0, bleed), each(true, false))
+  views = List.filled_by(view_count, seed => noise(1 + Sim.below(60), 1 + Sim.below(3), seed))
+  pictures = List.filled_by(view_count, index => {
+    io.save("./{index}.ppm", views[index].file())
+    Picture.open("./{index}.ppm")
+  })
+
+  (pitch, margin) = (wall.stripes.pitch, panel_page.margin(50))
+  unsplit = Model {
+    views,
+    numerator: pitch.dots,
+    denominator: pitch.lenses,
+    lenses: wall.lenses,
+    height: wall.height,
+  }
+
+  for step, panel in wall.mounting_order() {
+    var file = List<u8>()
+    write_print(wall, panel, step, pictures, bytes => file.extend(bytes))
+    (print, across, up) = (Print(file), panel.printed_across, panel.printed_up)
+    for y in 0..up.size() {
+      expect print.dots(margin + y, margin, margin + across.size())
+        == unsplit.row(wall.height - up.end + y)[across.start * 3..across.end * 3]
+    }
+  }
 }
 
 test "a view that's cut short in mid-job fails the job" {

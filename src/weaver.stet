@@ -38,6 +38,10 @@ pub type Weaver {
   source: List<u8>,  // the pieces, end to end
 }
   claim are_apart(@pieces)
+
+  // Wherever the cuts fall, the source has room for every piece, and for all that the pattern reads.
+  claim every piece in @pieces { 0 <= piece.place.start <= piece.place.end <= @source.size }
+  claim @pattern.source_size <= @source.size
   claim every at, source in @pattern.sources {
     is_source(source, @wall, @pieces, @across.start + at / 3, at % 3)
   }

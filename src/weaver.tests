@@ -19,13 +19,16 @@ fn wall_of(stripes: Stripes, dots_across: Int, dots_up: Int, columns: Int) -> Wa
   )
 }
 
-// Weaves each panel by itself, and puts their rows side by side.
-fn rejoined_rows(wall: Wall, views: [View]) -> List<List<u8>> {
-  pictures = List.filled_by(views.size, index => {
+fn open_all(views: [View]) -> List<Picture> {
+  List.filled_by(views.size, index => {
     io.save("./{index}.ppm", views[index].file())
     Picture.open("./{index}.ppm")
   })
+}
 
+// Weaves each panel by itself, and puts their rows side by side.
+fn rejoined_rows(wall: Wall, views: [View]) -> List<List<u8>> {
+  pictures = open_all(views)
   var rows = List.filled(wall.height, List<u8>())
   for panel in wall.mounting_order() {
     var weaver = Weaver(wall, panel.across, pictures)
@@ -64,4 +67,22 @@ test "the panels rejoin into the model's unsplit picture" (
   wall = wall_of(stripes, (lenses * numerator).ceil_div(denominator), height, columns)
   unsplit = Model { views, numerator, denominator, lenses, height }
   expect rejoined_rows(wall, views) == List.filled_by(height, y => unsplit.row(y))
+}
+
+test "any run of a row's dots can be woven by itself, even within one lens" (
+  view_count: Several,
+  spare: Few,
+) {
+  views = List.filled_by(view_count, seed => noise(1 + Sim.below(60), 1, seed))
+  pictures = open_all(views)
+  numerator = 3 * view_count + spare
+  wall = wall_of(Stripes(Pitch { dots: numerator, lenses: 3 }, view_count), numerator, 1, 1)
+  row = Model { views, numerator, denominator: 3, lenses: 3, height: 1 }.row(0)
+  start = Sim.below(numerator)
+  for end in start + 1..=numerator {
+    var weaver = Weaver(wall, Span { start, end }, pictures)
+    var dots = List.filled((end - start) * 3, u8(0))
+    weaver.paint_row(0, edit dots, pictures, were_erased: false)
+    expect dots == row[start * 3..end * 3]
+  }
 }
