@@ -23,6 +23,7 @@ None.
 11. Every dot of bleed is the dot that the unsplit picture has at that place on the wall.
 12. Without `--bleed`, or with 0, the plan and every file have no trace of the option, byte for byte.
 13. A sheet of the size to order covers any panel's whole frame, with a lens to spare across.
+14. No wall that `plan` accepts crashes `weave` because of where its cuts fall.
 
 ## Other rules
 - Panels touch. Nothing is left out for a gap or a frame.

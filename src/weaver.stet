@@ -39,7 +39,8 @@ pub type Weaver {
 }
   claim are_apart(@pieces)
 
-  // Wherever the cuts fall, the source has room for every piece, and for all that the pattern reads.
+  // Wherever the cuts fall, the source has room for every piece, and for all that the pattern
+  // reads.
   claim every piece in @pieces { 0 <= piece.place.start <= piece.place.end <= @source.size }
   claim @pattern.source_size <= @source.size
   claim every at, source in @pattern.sources {
@@ -54,7 +55,7 @@ pub fn Weaver.new(wall: Wall, across: Span, views: [Picture]) -> Weaver {
   for done, view in views {
     invariant pieces.size == done and are_apart(pieces) and start >= 0
     invariant every index, piece in pieces {
-      piece.place.end <= start
+      0 <= piece.place.start <= piece.place.end <= start
         and piece.covers(wall, across)
         and piece.loaded_row is none
         and piece.view == views[index].header.dimensions
@@ -69,7 +70,9 @@ pub fn Weaver.new(wall: Wall, across: Span, views: [Picture]) -> Weaver {
   }
 
   pattern = Pattern(across.size() * bytes_per_pixel, at => source_of(at, wall, across, pieces))
-  source = List.filled(pattern.source_size, u8(0))
+
+  // An aimed panel can be too narrow to show every view, so the pattern may not reach every piece.
+  source = List.filled(max(start, pattern.source_size), u8(0))
   Weaver { wall, across, pattern, pieces, source }
 }
 
