@@ -1,7 +1,9 @@
 # Notes
 
 ## Open questions
-None.
+- Should mounting.txt say to find the cuts by the crop marks alone on walls with no bleed too? A panel
+  that's narrower than its label, which is about 35 mm, has the label after its right crop mark, so that
+  side is wider than the margin that's given. For now only a bleed brings the warning.
 
 ## Rules that must always hold
 1. Every lens covers one stripe from every view, in order. A job is refused if, and only if, its
@@ -63,7 +65,7 @@ None.
 - A job fails if a view's size or modification time changes before its last panel is woven. A view
   that's removed, or has another file renamed over it, is woven as it was when the job began.
 - `weave` and `calibrate` exit 1 and save nothing if one of their files is removed or changes size while
-  they run. The error names the first such file. An empty folder that was already at `--out` stays.
+  they run. An empty folder that was already at `--out` stays.
 - `--out` has to be a new or empty folder in one that exists, and can't be `.` or a link.
 - Ctrl-C, SIGTERM or SIGHUP stops a job, removes what it has written, and ends the program by that
   signal. If the job was all but done, its folder may be there, complete.
