@@ -9,7 +9,7 @@ import system
 import ./calibration
 import ./draft { Added, Draft }
 import ./options { Calibrate, Command }
-import ./picture { Picture }
+import ./view_file { ViewFile }
 import ./plan
 import ./weave
 
@@ -64,10 +64,10 @@ fn calibrate(request: Calibrate) {
 fn run(command: Command) {
   match command {
     :calibrate(request) => calibrate(request)
-    :plan(pictures, job) => io.write_stdout(plan.describe(job.lay_out(pictures.views)))
+    :plan(request, job) => io.write_stdout(plan.describe(job.lay_out(request.views)))
     :weave(files, job, request) => {
       wall = job.lay_out(files.size)
-      views = files.map(file => Picture.open(file.path()))
+      views = files.map(file => ViewFile.open(file.path()))
       names: List<Text> = files.map(file => file.text())
       save_folder(request.out, folder => weave.add_job(folder, wall, views, names))
     }

@@ -22,7 +22,7 @@ test "each problem is named" {
   expect read_header(sample + "abc", sample.size + 601) fails :bytes_to_spare(600, 601)
 }
 
-// Returns where the pixels of a 2 x 1 picture are taken to start, or none if it's refused.
+// Returns where the pixels of a 2 x 1 view are taken to start, or none if it's refused.
 fn pixels_offset_in(file: [u8]) -> Size? {
   header = read_header(file, file.size) catch _ { return none }
   (header else panic("the whole header is there")).pixels_offset

@@ -1,18 +1,18 @@
 // The unsplit picture, as the claims define it. Nothing here knows about panels.
 
 import ./aim { Aim }
-import ./picture { Picture }
+import ./view_file { ViewFile }
 import ./wall { Wall, differ_only_in_bleed, is_aimable }
 
 // What each view's file holds.
 pub type Files = List<List<u8>>
 
 // Whether every read of the views has agreed with `files`, as it does if nobody changes them.
-pub spec fn are_held(views: [Picture], files: Files) -> Bool {
+pub spec fn are_held(views: [ViewFile], files: Files) -> Bool {
   files.size == views.size and every index in 0..views.size { views[index].holds(files[index]) }
 }
 
-// The pixel at the center of one of `parts` equal parts of a picture's side.
+// The pixel at the center of one of `parts` equal parts of a view's side.
 pub spec fn center_pixel(index: Int, parts: Int, side: Int) -> Int {
   opaque
   if parts <= 0 { 0 } else { (2 * index + 1) * side / (2 * parts) }
@@ -22,7 +22,7 @@ pub spec fn center_pixel(index: Int, parts: Int, side: Int) -> Int {
 // view whose stripe the dot is in, at the center of the dot's lens and of its row.
 pub spec fn color_at(
   wall: Wall,
-  views: [Picture],
+  views: [ViewFile],
   files: Files,
   x: Int,
   y: Int,
@@ -40,7 +40,7 @@ pub spec fn color_at(
 pub proof fn aiming_keeps_the_picture(
   wall: Wall,
   aim: Aim,
-  views: [Picture],
+  views: [ViewFile],
   files: Files,
   x: Int,
   y: Int,
@@ -56,7 +56,7 @@ pub proof fn aiming_keeps_the_picture(
 pub proof fn a_bleed_keeps_the_picture(
   wall: Wall,
   other: Wall,
-  views: [Picture],
+  views: [ViewFile],
   files: Files,
   x: Int,
   y: Int,
@@ -71,7 +71,7 @@ pub proof fn a_bleed_keeps_the_picture(
 pub spec fn is_row_from(
   dots: [u8],
   wall: Wall,
-  views: [Picture],
+  views: [ViewFile],
   files: Files,
   left: Int,
   y: Int,

@@ -4,7 +4,7 @@ import ./blocks { Blocks, block_bytes }
 import ./draft { Added, Draft }
 import ./page { Area, Page }
 import ./panel_page
-import ./picture { Picture }
+import ./view_file { ViewFile }
 import ./plan
 import ./tiff { bytes_per_dot }
 import ./unsplit { Files, are_held, is_row_from }
@@ -14,7 +14,7 @@ import ./weaver { Weaver }
 const mounting_name = "mounting.txt"
 
 // `names` has each view's name as it was typed, which its Path doesn't always keep.
-pub fn add_job(folder: Draft, wall: Wall, views: [Picture], names: [Text]) -> List<Added> {
+pub fn add_job(folder: Draft, wall: Wall, views: [ViewFile], names: [Text]) -> List<Added> {
   require names.size == views.size
 
   instructions = plan.instructions(wall.dpi, wall.aim, wall.bleed)
@@ -38,7 +38,7 @@ fn write_print<E>(
   wall: Wall,
   panel: Panel,
   step: Int,
-  views: [Picture],
+  views: [ViewFile],
   write: fn([u8]) fails E,
 ) -> ignorable ProofOnly<Printed> {
   spec sheet = panel_page.lay_out(wall, panel, step)
@@ -127,7 +127,7 @@ spec fn shows_panel(
   picture: Area,
   wall: Wall,
   panel: Panel,
-  views: [Picture],
+  views: [ViewFile],
   files: Files,
 ) -> Bool {
   every y, row in rows {

@@ -41,13 +41,13 @@ test "a print is its marks and the model's picture, and nothing else" (dpi: LowD
     plain.bytes[start..start + dots.size].copy_from(dots)
   }
 
-  pictures = List.filled_by(views.size, index => {
+  view_files = List.filled_by(views.size, index => {
     io.save("./{index}.ppm", views[index].file())
-    Picture.open("./{index}.ppm")
+    ViewFile.open("./{index}.ppm")
   })
 
   var file = List<u8>()
-  write_print(wall, panel, step, pictures, bytes => file.extend(bytes))
+  write_print(wall, panel, step, view_files, bytes => file.extend(bytes))
   expect Print(file) == plain
 }
 
@@ -60,9 +60,9 @@ test "wherever a wall's cuts fall, every panel is printed with its part of the p
 ) {
   wall = draw_wall(50, view_count, each(0, bleed), each(true, false))
   views = List.filled_by(view_count, seed => noise(1 + Sim.below(60), 1 + Sim.below(3), seed))
-  pictures = List.filled_by(view_count, index => {
+  view_files = List.filled_by(view_count, index => {
     io.save("./{index}.ppm", views[index].file())
-    Picture.open("./{index}.ppm")
+    ViewFile.open("./{index}.ppm")
   })
 
   (pitch, margin) = (wall.stripes.pitch, panel_page.margin(50))
@@ -76,7 +76,7 @@ test "wherever a wall's cuts fall, every panel is printed with its part of the p
 
   for step, panel in wall.mounting_order() {
     var file = List<u8>()
-    write_print(wall, panel, step, pictures, bytes => file.extend(bytes))
+    write_print(wall, panel, step, view_files, bytes => file.extend(bytes))
     (print, across, up) = (Print(file), panel.printed_across, panel.printed_up)
     for y in 0..up.size() {
       expect print.dots(margin + y, margin, margin + across.size())
@@ -88,7 +88,7 @@ test "wherever a wall's cuts fall, every panel is printed with its part of the p
 test "a view that's cut short in mid-job fails the job" {
   out: Path = if each(true, false) { "job" } else { "./{"x".repeat(250)}" }
   io.save("view.ppm", "P6 2 1 255 aaabbb")
-  views = [Picture.open("view.ppm"), Picture.open("view.ppm")]
+  views = [ViewFile.open("view.ppm"), ViewFile.open("view.ppm")]
   io.open_to_write("view.ppm").resize(16)
   stripes = Stripes(Pitch { dots: 5, lenses: 2 }, 2)
   wall = Wall(stripes, 50, WallSize { width: 20, height: 5 }, Grid { columns: 2, rows: 1 })
@@ -96,13 +96,13 @@ test "a view that's cut short in mid-job fails the job" {
     out,
     system.TreeOptions { max_total_bytes: 1_000_000 },
     folder => add_job(folder, wall, views, ["view.ppm", "view.ppm"]),
-  ) fails picture.BadPicture { problem: :cut_short, .. }
+  ) fails view_file.BadView { problem: :cut_short, .. }
   expect io.list_names(".") == ["view.ppm"]
 }
 
 test "a view that's overwritten in mid-job fails the job" {
   io.save("view.ppm", "P6 2 1 255 aaabbb")
-  views = [Picture.open("view.ppm"), Picture.open("view.ppm")]
+  views = [ViewFile.open("view.ppm"), ViewFile.open("view.ppm")]
   Disk.time += 1_000_000_000
   io.open_to_write("view.ppm").write_at(11, "cccddd")
   stripes = Stripes(Pitch { dots: 5, lenses: 2 }, 2)
@@ -132,7 +132,7 @@ test "whatever happens to a view, and whenever, a finished print shows it as it 
   (how, victim, moment) = (each(Disturbance.all), each(0..2), each(0..4))
   views = List.filled_by(2, index => {
     io.save("./{index}.ppm", noise(20, 50, index).file())
-    Picture.open("./{index}.ppm")
+    ViewFile.open("./{index}.ppm")
   })
 
   // This print is written in four blocks.

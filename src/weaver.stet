@@ -5,14 +5,14 @@
 
 part proofs/weaver
 
-import ./picture { Picture }
+import ./view_file { ViewFile }
 import ./ppm { Dimensions, Side, bytes_per_pixel }
 import ./shuffle { Pattern }
 import ./stripes { Position }
 import ./unsplit { Files, are_held, center_pixel, is_row_from }
 import ./wall { Span, Wall }
 
-// Returns the pixel at the center of one of `parts` equal parts of a picture's side.
+// Returns the pixel at the center of one of `parts` equal parts of a view's side.
 fn pixel_at(index: Size, parts: Size, side: Side) -> Size {
   require index < parts
   claim result < side
@@ -47,7 +47,7 @@ pub type Weaver {
     is_source(source, @wall, @pieces, @across.start + at / 3, at % 3)
   }
 
-pub fn Weaver.new(wall: Wall, across: Span, views: [Picture]) -> Weaver {
+pub fn Weaver.new(wall: Wall, across: Span, views: [ViewFile]) -> Weaver {
   require views.size == wall.stripes.views, across.start < across.end
   claim result.wall == wall and result.across == across and result.is_new(views)
 
@@ -100,7 +100,7 @@ fn column_at(wall: Wall, dot: Int, view: Dimensions) -> Size {
 // Fills `dots` with the panel's part of the row that's `y` dots from the top of the wall. Unless
 // they `were_erased`, they have to be as the last call left them, since they aren't touched if the
 // row is the same.
-pub fn Weaver.paint_row(edit self, y: Size, edit dots: [u8], views: [Picture], were_erased: Bool) {
+pub fn Weaver.paint_row(edit self, y: Size, edit dots: [u8], views: [ViewFile], were_erased: Bool) {
   claim never uses files except [files.read]
   claim @wall == old @wall and @across == old @across
   claim every files: Files {
@@ -117,7 +117,7 @@ pub fn Weaver.paint_row(edit self, y: Size, edit dots: [u8], views: [Picture], w
 }
 
 // Returns whether any piece had to be read.
-fn Weaver.load_pieces(edit self, y: Size, views: [Picture]) -> Bool {
+fn Weaver.load_pieces(edit self, y: Size, views: [ViewFile]) -> Bool {
   claim @wall == old @wall and @across == old @across and identical(@pattern, old @pattern)
   claim @pieces.size == old @pieces.size
   claim if succeeds and not result { @source == old @source and @pieces == old @pieces }

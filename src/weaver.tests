@@ -19,22 +19,22 @@ fn wall_of(stripes: Stripes, dots_across: Int, dots_up: Int, columns: Int) -> Wa
   )
 }
 
-fn open_all(views: [View]) -> List<Picture> {
+fn open_all(views: [View]) -> List<ViewFile> {
   List.filled_by(views.size, index => {
     io.save("./{index}.ppm", views[index].file())
-    Picture.open("./{index}.ppm")
+    ViewFile.open("./{index}.ppm")
   })
 }
 
 // Weaves each panel by itself, and puts their rows side by side.
 fn rejoined_rows(wall: Wall, views: [View]) -> List<List<u8>> {
-  pictures = open_all(views)
+  view_files = open_all(views)
   var rows = List.filled(wall.height, List<u8>())
   for panel in wall.mounting_order() {
-    var weaver = Weaver(wall, panel.across, pictures)
+    var weaver = Weaver(wall, panel.across, view_files)
     var dots = List.filled(panel.across.size() * 3, u8(0))
     for y, edit joined in rows {
-      weaver.paint_row(y, edit dots, pictures, were_erased: false)
+      weaver.paint_row(y, edit dots, view_files, were_erased: false)
       joined.extend(dots)
     }
   }
@@ -74,15 +74,15 @@ test "any run of a row's dots can be woven by itself, even within one lens" (
   spare: Few,
 ) {
   views = List.filled_by(view_count, seed => noise(1 + Sim.below(60), 1, seed))
-  pictures = open_all(views)
+  view_files = open_all(views)
   numerator = 3 * view_count + spare
   wall = wall_of(Stripes(Pitch { dots: numerator, lenses: 3 }, view_count), numerator, 1, 1)
   row = Model { views, numerator, denominator: 3, lenses: 3, height: 1 }.row(0)
   start = Sim.below(numerator)
   for end in start + 1..=numerator {
-    var weaver = Weaver(wall, Span { start, end }, pictures)
+    var weaver = Weaver(wall, Span { start, end }, view_files)
     var dots = List.filled((end - start) * 3, u8(0))
-    weaver.paint_row(0, edit dots, pictures, were_erased: false)
+    weaver.paint_row(0, edit dots, view_files, were_erased: false)
     expect dots == row[start * 3..end * 3]
   }
 }

@@ -49,7 +49,7 @@ spec fn is_source(source: Int, wall: Wall, pieces: [Piece], dot: Int, color: Int
 }
 
 // Whether each piece that's loaded has what its view's file has there.
-spec fn are_copies(pieces: [Piece], source: [u8], views: [Picture], files: Files) -> Bool {
+spec fn are_copies(pieces: [Piece], source: [u8], views: [ViewFile], files: Files) -> Bool {
   pieces.size == views.size and files.size == views.size and every index, piece in pieces {
     piece.view == views[index].header.dimensions
       and if piece.loaded_row is some(row) {
@@ -61,7 +61,7 @@ spec fn are_copies(pieces: [Piece], source: [u8], views: [Picture], files: Files
   }
 }
 
-pub spec fn Weaver.is_new(self, views: [Picture]) -> Bool {
+pub spec fn Weaver.is_new(self, views: [ViewFile]) -> Bool {
   @pieces.size == views.size and views.size > 0 and every index, piece in @pieces {
     piece.loaded_row is none and piece.view == views[index].header.dimensions
   }
@@ -72,7 +72,7 @@ pub spec fn Weaver.is_new(self, views: [Picture]) -> Bool {
 pub spec fn Weaver.is_ready(
   self,
   dots: [u8],
-  views: [Picture],
+  views: [ViewFile],
   files: Files,
   were_erased: Bool,
 ) -> Bool {

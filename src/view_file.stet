@@ -3,15 +3,15 @@
 import io
 import ./ppm { Header, Problem, bytes_per_pixel }
 
-pub data BadPicture { name: Text, problem: Problem }
+pub data BadView { name: Text, problem: Problem }
 
-pub BadPicture is Shown {
+pub BadView is Shown {
   fn text(self) -> Text { "\"{@name}\": {@problem.message()}" }
 }
 
-pub type Picture { file: io.File, as_opened: io.Stat, pub readonly header: Header }
+pub type ViewFile { file: io.File, as_opened: io.Stat, pub readonly header: Header }
 
-pub fn Picture.open(path: Path) -> Picture {
+pub fn ViewFile.open(path: Path) -> ViewFile {
   // Every byte after the header is one of the pixels, and none is missing.
   claim never uses files except [files.read]
   claim every contents: List<u8> {
@@ -26,8 +26,8 @@ pub fn Picture.open(path: Path) -> Picture {
     else => fail file.error(:not_file)
   }
 
-  header = find_header(file) catch Problem(problem) { fail BadPicture { name: file.name, problem } }
-  Picture { file, as_opened, header }
+  header = find_header(file) catch Problem(problem) { fail BadView { name: file.name, problem } }
+  ViewFile { file, as_opened, header }
 }
 
 // Comments can make a header any length, so this reads more and more until it has it all.
@@ -42,10 +42,10 @@ fn find_header(file: io.File) -> Header {
   }
 }
 
-pub spec fn Picture.holds(self, contents: [u8]) -> Bool { io.holds(@file.name, contents) }
+pub spec fn ViewFile.holds(self, contents: [u8]) -> Bool { io.holds(@file.name, contents) }
 
 // Fills `pixels` from one row, starting at `column`.
-pub fn Picture.read(self, row: Int, column: Int, edit pixels: [u8]) {
+pub fn ViewFile.read(self, row: Int, column: Int, edit pixels: [u8]) {
   claim never uses files except [files.read]
   claim every contents: List<u8> {
     if succeeds and @holds(contents) {
@@ -55,15 +55,15 @@ pub fn Picture.read(self, row: Int, column: Int, edit pixels: [u8]) {
 
   at = @header.pixels_offset + (row * @header.dimensions.width + column) * bytes_per_pixel
   if @file.read_at(at, edit pixels) < pixels.size {
-    fail BadPicture { name: @file.name, problem: :cut_short }
+    fail BadView { name: @file.name, problem: :cut_short }
   }
 }
 
 // Fails if the file has been written since it was opened, so far as its size and time show. What
-// has been read could then be parts of two pictures.
-pub fn Picture.check_unchanged(self) {
+// has been read could then be parts of two views.
+pub fn ViewFile.check_unchanged(self) {
   now = @file.stat()
-  if now.size < @as_opened.size { fail BadPicture { name: @file.name, problem: :cut_short } }
+  if now.size < @as_opened.size { fail BadView { name: @file.name, problem: :cut_short } }
   if now.size != @as_opened.size or now.modified != @as_opened.modified {
     fail @file.error(:changed)
   }
