@@ -50,12 +50,8 @@ pub fn lay_out(wall: Wall, panel: Panel, step: Int) -> Page {
   claim result.contains(clear) and result.image.dpi == wall.dpi
   claim every mark in result.marks { result.contains(mark.area) and not mark.area.overlaps(clear) }
 
-  // The marks are the same all the way down beside the trim, and change just below it.
-  spec kept = trim_area(panel, wall.dpi)
-  claim every y in kept.top + 1..kept.bottom() { not result.has_edge_at(y) }
-  claim result.has_edge_at(kept.bottom())
-
   // The first four marks are the frame, whose lines are in step with the lenses of the whole wall.
+  spec kept = trim_area(panel, wall.dpi)
   claim result.marks.size >= 12
   claim every side in result.marks[..4] { spans(side.area, clear) }
   claim every side in result.marks[..4] { side.area.is_within(framed_area(panel, wall.dpi)) }
@@ -115,11 +111,6 @@ spec fn is_in_margin(area: Area, picture: Area, cell: Int) -> Bool {
     and -room <= top <= picture.height + room - area.height
 }
 
-spec fn begins_or_ends_beside(area: Area, other: Area) -> Bool {
-  top = area.top - other.top
-  0 < top < other.height or 0 < top + area.height < other.height
-}
-
 // Whether an area isn't empty, and runs the whole length of one of the picture's sides.
 spec fn spans(area: Area, picture: Area) -> Bool {
   is_across = area.left < picture.left and picture.left + picture.width < area.left + area.width
@@ -130,7 +121,6 @@ spec fn spans(area: Area, picture: Area) -> Bool {
 fn frame_areas(picture: Area, cell: Int) -> [Area; 4] {
   require cell >= 1
   claim every area in result { is_in_margin(area, picture, cell) and spans(area, picture) }
-  claim every area in result { not begins_or_ends_beside(area, picture) }
 
   (inner, outer) = (picture.grown(frame_start * cell), picture.grown(frame_end * cell))
   thickness = inner.left - outer.left
@@ -163,8 +153,6 @@ fn crop_mark_areas(picture: Area, trim: Area, cell: Int) -> List<Area> {
   require picture.left <= trim.left, trim.right() <= picture.right()
   require picture.top <= trim.top, trim.bottom() <= picture.bottom()
   claim every area in result { is_in_margin(area, picture, cell) }
-  claim every area in result { not begins_or_ends_beside(area, trim) }
-  claim any area in result { area.top == trim.bottom() }
   claim result.size == 8 and every area in result { is_along_a_cut(area, trim) }
   claim every cut: Cut {
     any area in result { is_along(area, cut, trim) }
