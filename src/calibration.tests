@@ -44,11 +44,11 @@ test label_text {
 }
 
 test "no strip or label covers another, or leaves the page" (dpi: Dpi) {
-  sheet = strips_page([0.1, 0.123456, 0.5], 30, dpi)
-  areas = sheet.marks.map(mark => mark.area)
+  strips = strips_page([0.1, 0.123456, 0.5], 30, dpi)
+  areas = strips.marks.map(mark => mark.area)
   for index, area in areas {
-    expect 0 <= area.left and area.right() <= sheet.image.width
-    expect 0 <= area.top and area.bottom() <= sheet.image.height
+    expect 0 <= area.left and area.right() <= strips.image.width
+    expect 0 <= area.top and area.bottom() <= strips.image.height
     expect areas[..index].all(
       earlier => earlier.bottom() <= area.top or area.right() <= earlier.left
     )

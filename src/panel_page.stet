@@ -1,14 +1,17 @@
-// The page that a panel is printed on: its picture, in a margin that's trimmed off. Going out from
-// the picture, the margin has a frame of alignment lines, and then the crop marks and a label.
+// The page that a panel is printed on. Two of its areas have names:
 //
-// The picture includes any bleed, and its trim is the part that's between the cuts.
+//   woven   the panel's part of the wall's picture, and any bleed
+//   trim    the part of that which is between the cuts
+//
+// Around the woven area is a margin. Going outward, it has a frame of alignment lines, and then the
+// crop marks and a label.
 
 import ./page { Area, Mark, Page }
 import ./tiff { Image }
 import ./units { Dpi }
 import ./wall { Panel, Wall }
 
-// Distances from the picture, in cells.
+// Distances from the woven area, in cells.
 const frame_start = 1
 const frame_end = 13
 const crop_mark_start = 15
@@ -20,7 +23,7 @@ const label_indent = 3
 
 pub fn margin(dpi: Dpi) -> Size { margin_cells * page.cell_size(dpi) }
 
-pub fn picture_area(panel: Panel, dpi: Dpi) -> Area {
+pub fn woven_area(panel: Panel, dpi: Dpi) -> Area {
   (width, height) = (panel.printed_across.size(), panel.printed_up.size())
   Area { left: margin(dpi), top: margin(dpi), width, height }
 }
@@ -36,28 +39,45 @@ pub fn trim_area(panel: Panel, dpi: Dpi) -> Area {
 
 // All that's inside the frame's outer edge. A lens sheet has to cover it to be aligned.
 pub fn framed_area(panel: Panel, dpi: Dpi) -> Area {
-  picture_area(panel, dpi).grown(frame_end * page.cell_size(dpi))
+  woven_area(panel, dpi).grown(frame_end * page.cell_size(dpi))
+}
+
+// A page's marks, sorted by what they're for.
+pub data Layout {
+  image: Image,
+  woven: Area,
+  trim: Area,
+  frame: List<Mark>,
+  crop_marks: List<Mark>,
+  label: List<Mark>,
+}
+
+pub fn Layout.page(take self) -> Page {
+  claim result.image == old @image and result.marks == old @frame + old @crop_marks + old @label
+
+  Page { image: @image, marks: @frame + @crop_marks + @label }
 }
 
 // `step` is the panel's place in the mounting order, counted from 0.
-pub fn lay_out(wall: Wall, panel: Panel, step: Int) -> Page {
+pub fn lay_out(wall: Wall, panel: Panel, step: Int) -> Layout {
   // Every panel of a wall is within these, which leave room for the frame's positions.
   require 0 <= panel.printed_across.start <= panel.printed_across.end <= 1 << 53
   require wall.aim is none or panel.printed_across.end <= 1 << 30
+  claim result.woven == woven_area(panel, wall.dpi) and result.trim == trim_area(panel, wall.dpi)
 
-  // Everything is on the page, and no mark is on the picture.
-  spec clear = picture_area(panel, wall.dpi)
-  claim result.contains(clear) and result.image.dpi == wall.dpi
-  claim every mark in result.marks { result.contains(mark.area) and not mark.area.overlaps(clear) }
+  // Everything is on the page, and no mark is on the woven area.
+  claim result.page().contains(result.woven) and result.image.dpi == wall.dpi
+  claim every mark in result.page().marks {
+    result.page().contains(mark.area) and not mark.area.overlaps(result.woven)
+  }
 
-  // The first four marks are the frame, whose lines are in step with the lenses of the whole wall.
-  spec kept = trim_area(panel, wall.dpi)
-  claim result.marks.size >= 12
-  claim every side in result.marks[..4] { spans(side.area, clear) }
-  claim every side in result.marks[..4] { side.area.is_within(framed_area(panel, wall.dpi)) }
-  claim every side in result.marks[..4] {
+  // The frame's lines are in step with the lenses of the whole wall.
+  claim result.frame.size == 4
+  claim every side in result.frame { spans(side.area, result.woven) }
+  claim every side in result.frame { side.area.is_within(framed_area(panel, wall.dpi)) }
+  claim every side in result.frame {
     every x in 0..side.area.width {
-      dot = panel.across.start + side.area.left + x - kept.left
+      dot = panel.across.start + side.area.left + x - result.trim.left
       side.inks(x)
         == if wall.aim is some(aim) {
           aim.has_line_at(wall.stripes, panel.across.start, panel.across.end, dot)
@@ -67,62 +87,61 @@ pub fn lay_out(wall: Wall, panel: Panel, step: Int) -> Page {
     }
   }
 
-  // The next eight are the crop marks.
-  claim every mark in result.marks[4..12] { is_along_a_cut(mark.area, kept) }
+  // Each crop mark is along a cut, and each cut has one.
+  claim result.crop_marks.size == 8
+  claim every mark in result.crop_marks { is_along_a_cut(mark.area, result.trim) }
   claim every cut: Cut {
-    any mark in result.marks[4..12] { is_along(mark.area, cut, kept) }
+    any mark in result.crop_marks { is_along(mark.area, cut, result.trim) }
   }
 
   cell = page.cell_size(wall.dpi)
-  (picture, trim) = (picture_area(panel, wall.dpi), trim_area(panel, wall.dpi))
+  (woven, trim) = (woven_area(panel, wall.dpi), trim_area(panel, wall.dpi))
 
   // One of the frame's lines is seen through the center of each lens, so when a sheet is square on
   // the print and in step with it, the whole frame looks black.
   aimed_lines = wall.aim.map(aim => aim.lines(wall.stripes, panel.across.start, panel.across.end))
-  var marks = frame_areas(picture, cell).map(area => Mark.lines(area, x => {
+  frame = frame_areas(woven, cell).map(area => Mark.lines(area, x => {
     dot = panel.across.start + x - trim.left
     if aimed_lines is some(lines) { lines.has(dot) } else { wall.stripes.is_on_center_line(dot) }
   }))
 
-  marks.append(crop_mark_areas(picture, trim, cell).map(area => Mark.solid(area)))
+  crop_marks = crop_mark_areas(woven, trim, cell).map(area => Mark.solid(area))
 
   // If a label is too long to go between the top crop marks, it goes after them.
   text = "^ R{panel.row + 1}C{panel.column + 1}  {step + 1}/{wall.grid.columns * wall.grid.rows}"
   label_room = label_indent * cell + page.label_width(text, cell)
   label_start = if label_room <= trim.width { trim.left } else { trim.right() }
-  marks.append(
-    page.label(text, label_start + label_indent * cell, picture.top - label_top * cell, cell)
-  )
+  label = page.label(text, label_start + label_indent * cell, woven.top - label_top * cell, cell)
 
   image = Image {
-    width: max(picture.right() + margin(wall.dpi), label_start + label_room),
-    height: picture.bottom() + margin(wall.dpi),
+    width: max(woven.right() + margin(wall.dpi), label_start + label_room),
+    height: woven.bottom() + margin(wall.dpi),
     dpi: wall.dpi,
   }
 
-  Page { image, marks }
+  Layout { image, woven, trim, frame, crop_marks, label }
 }
 
-// Whether an area is off the picture but within its margin.
-spec fn is_in_margin(area: Area, picture: Area, cell: Int) -> Bool {
-  (left, top, room) = (area.left - picture.left, area.top - picture.top, margin_cells * cell)
-  not area.overlaps(picture)
-    and -room <= left <= picture.width + room - area.width
-    and -room <= top <= picture.height + room - area.height
+// Whether an area is off the woven one but within its margin.
+spec fn is_in_margin(area: Area, woven: Area, cell: Int) -> Bool {
+  (left, top, room) = (area.left - woven.left, area.top - woven.top, margin_cells * cell)
+  not area.overlaps(woven)
+    and -room <= left <= woven.width + room - area.width
+    and -room <= top <= woven.height + room - area.height
 }
 
-// Whether an area isn't empty, and runs the whole length of one of the picture's sides.
-spec fn spans(area: Area, picture: Area) -> Bool {
-  is_across = area.left < picture.left and picture.left + picture.width < area.left + area.width
-  is_down = area.top < picture.top and picture.top + picture.height < area.top + area.height
+// Whether an area isn't empty, and runs the whole length of one of the woven area's sides.
+spec fn spans(area: Area, woven: Area) -> Bool {
+  is_across = area.left < woven.left and woven.left + woven.width < area.left + area.width
+  is_down = area.top < woven.top and woven.top + woven.height < area.top + area.height
   area.width > 0 and area.height > 0 and (is_across or is_down)
 }
 
-fn frame_areas(picture: Area, cell: Int) -> [Area; 4] {
+fn frame_areas(woven: Area, cell: Int) -> [Area; 4] {
   require cell >= 1
-  claim every area in result { is_in_margin(area, picture, cell) and spans(area, picture) }
+  claim every area in result { is_in_margin(area, woven, cell) and spans(area, woven) }
 
-  (inner, outer) = (picture.grown(frame_start * cell), picture.grown(frame_end * cell))
+  (inner, outer) = (woven.grown(frame_start * cell), woven.grown(frame_end * cell))
   thickness = inner.left - outer.left
   [
     Area { ..outer, height: thickness },
@@ -148,17 +167,17 @@ spec fn is_along_a_cut(area: Area, trim: Area) -> Bool {
 }
 
 // Each crop mark lies just outside the line of a cut, so that its inner edge is that line.
-fn crop_mark_areas(picture: Area, trim: Area, cell: Int) -> List<Area> {
+fn crop_mark_areas(woven: Area, trim: Area, cell: Int) -> List<Area> {
   require cell >= 1
-  require picture.left <= trim.left, trim.right() <= picture.right()
-  require picture.top <= trim.top, trim.bottom() <= picture.bottom()
-  claim every area in result { is_in_margin(area, picture, cell) }
+  require woven.left <= trim.left, trim.right() <= woven.right()
+  require woven.top <= trim.top, trim.bottom() <= woven.bottom()
+  claim every area in result { is_in_margin(area, woven, cell) }
   claim result.size == 8 and every area in result { is_along_a_cut(area, trim) }
   claim every cut: Cut {
     any area in result { is_along(area, cut, trim) }
   }
 
-  (inner, outer) = (picture.grown(crop_mark_start * cell), picture.grown(margin_cells * cell))
+  (inner, outer) = (woven.grown(crop_mark_start * cell), woven.grown(margin_cells * cell))
   (length, thickness) = (inner.left - outer.left, cell.ceil_div(3))
 
   var areas = List<Area>()

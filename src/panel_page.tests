@@ -1,5 +1,4 @@
 import ./aim { Aim }
-import ./font
 import ./prints { Print }
 import ./stripes { Pitch, Stripes }
 import ./units { Dots, Millimeters }
@@ -19,28 +18,30 @@ fn nine_panels(dpi: Dpi, width: Millimeters, bleed: Dots) -> Wall {
 
 fn sketch(wall: Wall, column: Int) -> List<Text> {
   var file = List<u8>()
-  lay_out(wall, wall.panel(column, 0), column).write(bytes => file.extend(bytes))
+  lay_out(wall, wall.panel(column, 0), column).page().write(bytes => file.extend(bytes))
   Print(file).sketch()
 }
+
+fn areas_of(marks: [Mark]) -> List<Area> { marks.map(mark => mark.area) }
 
 test "no mark touches the picture, however narrow it is" {
   (wall, column) = (small_wall(each(50, 72), each(5, 100)), each(0, 1))
   rows = sketch(wall, column)
-  clear = picture_area(wall.panel(column, 0), wall.dpi).grown(1)
-  for y in clear.top..clear.bottom() {
-    expect rows[y][clear.left..clear.right()] == ".".repeat(clear.width)
+  band = woven_area(wall.panel(column, 0), wall.dpi).grown(1)
+  for y in band.top..band.bottom() {
+    expect rows[y][band.left..band.right()] == ".".repeat(band.width)
   }
 }
 
 test "at a printer's resolution, a clear band runs between the picture and its frame" {
   (wall, column) = (small_wall(each(300, 600, 601, 720, 1440), each(1, 100)), each(0, 1))
   panel = wall.panel(column, 0)
-  clear = picture_area(panel, wall.dpi).grown(page.cell_size(wall.dpi))
-  blank = List.filled(clear.width * 3, u8(255))
+  band = woven_area(panel, wall.dpi).grown(page.cell_size(wall.dpi))
+  blank = List.filled(band.width * 3, u8(255))
   var file = List<u8>()
-  lay_out(wall, panel, column).write(bytes => file.extend(bytes))
+  lay_out(wall, panel, column).page().write(bytes => file.extend(bytes))
   print = Print(file)
-  for y in clear.top..clear.bottom() { expect print.dots(y, clear.left, clear.right()) == blank }
+  for y in band.top..band.bottom() { expect print.dots(y, band.left, band.right()) == blank }
 }
 
 test "the frame's lines continue the middle view's stripes, on all four sides" {
@@ -82,7 +83,7 @@ test "an aimed panel's frame has lines of its own on all four sides, and its cro
 }
 
 test "the crop marks enclose exactly the picture" {
-  // The picture is 99 dots by 3.
+  // The trim is 99 dots by 3.
   rows = sketch(small_wall(50, 100), 1)
   upright = "{".".repeat(23)}#{".".repeat(99)}#{".".repeat(23)}"
   expect rows[0] == upright and rows.last() == upright
@@ -93,15 +94,15 @@ test "the crop marks enclose exactly the picture" {
 
 test "the label gives the panel's place and its step" {
   wall = small_wall(50, 100)
-  marks = lay_out(wall, wall.panel(1, 0), 1).marks
+  marks = lay_out(wall, wall.panel(1, 0), 1).page().marks
   expect page.label("^ R1C2  2/2", 27, 1, 1).all(mark => marks.has(mark))
 }
 
 test "the label covers no other mark, whether or not it fits between the crop marks" {
   wall = small_wall(each(50, 600, 1440), each(5, 40, 68, 72, 76, 200))
-  areas = lay_out(wall, wall.panel(0, 0), 0).marks.map(mark => mark.area)
-  for row in areas.last_items(font.height) {
-    for other in areas[..areas.size - font.height] {
+  layout = lay_out(wall, wall.panel(0, 0), 0)
+  for row in areas_of(layout.label) {
+    for other in areas_of(layout.frame + layout.crop_marks) {
       expect row.bottom() <= other.top or row.right() <= other.left or other.right() <= row.left
     }
   }
@@ -110,13 +111,15 @@ test "the label covers no other mark, whether or not it fits between the crop ma
 test "with a bleed, the marks leave a clear band around it, and the label covers none of them" {
   wall = nine_panels(each(50, 600), each(8, 60, 102, 108, 114, 300), each(1, 3, 20, 237))
   panel = wall.panel(each(0..3), each(0..3))
-  clear = picture_area(panel, wall.dpi).grown(page.cell_size(wall.dpi))
-  areas = lay_out(wall, panel, 0).marks.map(mark => mark.area)
-  for index, area in areas {
-    expect are_apart(area, clear)
+  band = woven_area(panel, wall.dpi).grown(page.cell_size(wall.dpi))
+  layout = lay_out(wall, panel, 0)
+  expect areas_of(layout.page().marks).all(area => are_apart(area, band))
 
-    // Only the frame's four sides meet each other.
-    if index >= 4 { expect areas[..index].all(other => are_apart(area, other)) }
+  // Only the frame's four sides meet each other.
+  var placed = areas_of(layout.frame)
+  for area in areas_of(layout.crop_marks + layout.label) {
+    expect placed.all(other => are_apart(area, other))
+    placed.push(area)
   }
 }
 

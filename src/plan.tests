@@ -10,7 +10,7 @@ fn size_to_order(plan: Str) -> (Int, Int) {
 
 // Measures around the four sides of the frame that's printed on a panel.
 fn frame_size(wall: Wall, panel: Panel) -> (Int, Int) {
-  sides = panel_page.lay_out(wall, panel, 0).marks[..4].map(mark => mark.area)
+  sides = panel_page.lay_out(wall, panel, 0).frame.map(mark => mark.area)
   xs = sides.flat_map(side => [side.left, side.right()]).sorted()
   ys = sides.flat_map(side => [side.top, side.bottom()]).sorted()
   (xs[7] - xs[0], ys[7] - ys[0])
@@ -47,8 +47,8 @@ test "the margin leads to every cut, or else the instructions say not to go by i
 
   // The crop marks end at the margin's edge. A narrow panel's label can go on to the right of it.
   for panel in wall.mounting_order() {
-    marks = panel_page.lay_out(wall, panel, 0).marks[4..12].map(mark => mark.area)
-    trim = panel_page.trim_area(panel, dpi)
+    layout = panel_page.lay_out(wall, panel, 0)
+    (marks, trim) = (layout.crop_marks.map(mark => mark.area), layout.trim)
     right = marks.map(mark => mark.right()).max() else panic("no crop marks")
     bottom = marks.map(mark => mark.bottom()).max() else panic("no crop marks")
     for dots in [trim.left, trim.top, right - trim.right(), bottom - trim.bottom()] {

@@ -41,40 +41,38 @@ fn write_print<E>(
   views: [ViewFile],
   write: fn([u8]) fails E,
 ) -> ignorable ProofOnly<Printed> {
-  spec sheet = panel_page.lay_out(wall, panel, step)
-  spec woven = panel_page.picture_area(panel, wall.dpi)
-  spec trim = panel_page.trim_area(panel, wall.dpi)
+  spec layout = panel_page.lay_out(wall, panel, step)
 
   // The file is a header and every row of the page.
   claim if succeeds {
-    result.file == sheet.image.header() + result.rows.flat_map(row => row)
-      and result.rows.size == sheet.image.height
-      and every row in result.rows { row.size == sheet.image.width * 3 }
+    result.file == layout.image.header() + result.rows.flat_map(row => row)
+      and result.rows.size == layout.image.height
+      and every row in result.rows { row.size == layout.image.width * 3 }
   }
 
   // It has the panel's part of the unsplit picture and its bleed, dot for dot.
-  claim sheet.contains(woven)
-    and woven.width == panel.printed_across.size()
-    and woven.height == panel.printed_up.size()
+  claim layout.page().contains(layout.woven)
+    and layout.woven.width == panel.printed_across.size()
+    and layout.woven.height == panel.printed_up.size()
   claim every files: Files {
     if succeeds and are_held(views, files) {
-      shows_panel(result.rows, woven, wall, panel, views, files)
+      shows_panel(result.rows, layout.woven, wall, panel, views, files)
     }
   } except [write]
 
   // Trimming it leaves just the panel's part.
-  claim panel.printed_across.start + trim.left - woven.left == panel.across.start
-    and panel.printed_up.end - (trim.top - woven.top) == panel.up.end
-    and trim.width == panel.across.size()
-    and trim.height == panel.up.size()
+  claim panel.printed_across.start + layout.trim.left - layout.woven.left == panel.across.start
+    and panel.printed_up.end - (layout.trim.top - layout.woven.top) == panel.up.end
+    and layout.trim.width == panel.across.size()
+    and layout.trim.height == panel.up.size()
 
   // None of the picture gets into the margin.
   claim if succeeds {
-    every y, row in result.rows { has_clean_margin(row, y, sheet, woven) }
+    every y, row in result.rows { has_clean_margin(row, y, layout.page(), layout.woven) }
   }
 
-  page = panel_page.lay_out(wall, panel, step)
-  area = panel_page.picture_area(panel, wall.dpi)
+  page = panel_page.lay_out(wall, panel, step).page()
+  woven = panel_page.woven_area(panel, wall.dpi)
   edges = page.edges()
   rows_above = wall.height - panel.printed_up.end
   var weaver = Weaver(wall, panel.printed_across, views)
@@ -85,30 +83,30 @@ fn write_print<E>(
   for y in 0..page.image.height {
     invariant rows.size == y and output.added() == page.image.header() + rows.flat_map(done => done)
     invariant row.size == page.image.width * 3 and every done in rows { done.size == row.size }
-    invariant every above, done in rows { has_clean_margin(done, above, page, area) }
+    invariant every above, done in rows { has_clean_margin(done, above, page, woven) }
     invariant if y == 0 { row.all(byte => byte == 255) }
-    invariant has_clean_margin(row, y - 1, page, area)
+    invariant has_clean_margin(row, y - 1, page, woven)
     invariant weaver.wall == wall and weaver.across == panel.printed_across
-    invariant if y <= area.top { weaver.is_new(views) }
+    invariant if y <= woven.top { weaver.is_new(views) }
 
-    // Within the picture, the row above is as the weaver left it.
+    // Within the woven area, the row above is as the weaver left it.
     invariant every files: Files {
-      if are_held(views, files) and area.top < y < area.top + area.height {
-        weaver.is_ready(part_in(row, area), views, files, were_erased: false)
+      if are_held(views, files) and woven.top < y < woven.top + woven.height {
+        weaver.is_ready(part_in(row, woven), views, files, were_erased: false)
       }
     }
 
     invariant every files: Files {
-      if are_held(views, files) { shows_panel(rows, area, wall, panel, views, files) }
+      if are_held(views, files) { shows_panel(rows, woven, wall, panel, views, files) }
     }
 
     // Painting the marks erases the picture. That's wanted just below it, where there may be no
     // edge, but it also happens in the bleed, where crop marks begin and end.
-    is_repainted = edges.has(y) or y == area.bottom()
+    is_repainted = edges.has(y) or y == woven.bottom()
     if is_repainted { page.paint_row(y, edit row) }
-    if area.top <= y < area.bottom() {
-      edit dots = row[area.left * bytes_per_dot..area.right() * bytes_per_dot]
-      weaver.paint_row(rows_above + y - area.top, edit dots, views, were_erased: is_repainted)
+    if woven.top <= y < woven.bottom() {
+      edit dots = row[woven.left * bytes_per_dot..woven.right() * bytes_per_dot]
+      weaver.paint_row(rows_above + y - woven.top, edit dots, views, were_erased: is_repainted)
     }
 
     output.add(row, write)
@@ -124,28 +122,28 @@ fn write_print<E>(
 // as they go.
 spec fn shows_panel(
   rows: [List<u8>],
-  picture: Area,
+  woven: Area,
   wall: Wall,
   panel: Panel,
   views: [ViewFile],
   files: Files,
 ) -> Bool {
   every y, row in rows {
-    wall_row = wall.height - panel.printed_up.end + y - picture.top
-    if picture.top <= y < picture.top + picture.height {
-      is_row_from(part_in(row, picture), wall, views, files, panel.printed_across.start, wall_row)
+    wall_row = wall.height - panel.printed_up.end + y - woven.top
+    if woven.top <= y < woven.top + woven.height {
+      is_row_from(part_in(row, woven), wall, views, files, panel.printed_across.start, wall_row)
     }
   }
 }
 
-spec fn part_in(row: [u8], picture: Area) -> [u8] {
-  (start, end) = (picture.left * 3, (picture.left + picture.width) * 3)
+spec fn part_in(row: [u8], woven: Area) -> [u8] {
+  (start, end) = (woven.left * 3, (woven.left + woven.width) * 3)
   if 0 <= start and end <= row.size { row[start..end] } else { [] }
 }
 
-// Whether a row is white wherever it has neither the picture nor a mark.
-spec fn has_clean_margin(row: [u8], y: Int, page: Page, picture: Area) -> Bool {
+// Whether a row is white wherever it is neither woven nor marked.
+spec fn has_clean_margin(row: [u8], y: Int, page: Page, woven: Area) -> Bool {
   every at, byte in row {
-    byte == 255 or picture.has(at / 3, y) or page.is_marked(at / 3, y)
+    byte == 255 or woven.has(at / 3, y) or page.is_marked(at / 3, y)
   }
 }

@@ -23,7 +23,7 @@ test "a print is its marks and the model's picture, and nothing else" (dpi: LowD
   panel = wall.mounting_order()[step]
 
   var marks_only = List<u8>()
-  panel_page.lay_out(wall, panel, step).write(bytes => marks_only.extend(bytes))
+  panel_page.lay_out(wall, panel, step).page().write(bytes => marks_only.extend(bytes))
   var plain = Print(marks_only)
   unsplit = Model {
     views,
