@@ -102,11 +102,33 @@ pub spec fn Page.is_marked(self, x: Int, y: Int) -> Bool {
 
 pub fn Page.blank_row(self) -> List<u8> { List.filled(@image.row_bytes(), white) }
 
-pub fn Page.paint_row(self, y: Int, edit row: [u8]) {
+fn Page.paint_row(self, y: Int, edit row: [u8]) {
   // Outside the marks, nothing is left of what the row held.
   claim every at, byte in row { byte == white or @is_marked(at / bytes_per_dot, y) }
 
   row.fill(white)
+  @paint_marks(y, edit row)
+}
+
+// Paints a row, apart from the dots in `spared`, which are the caller's to fill.
+pub fn Page.paint_around(self, spared: Area, y: Int, edit row: [u8]) {
+  claim every at, byte in row {
+    x = at / bytes_per_dot
+    @is_marked(x, y) or byte == if spared.has(x, y) { (old row)[at] } else { white }
+  }
+
+  if spared.top <= y < spared.bottom() {
+    row[..spared.left * bytes_per_dot].fill(white)
+    row[spared.right() * bytes_per_dot..].fill(white)
+    @paint_marks(y, edit row)
+  } else {
+    @paint_row(y, edit row)
+  }
+}
+
+fn Page.paint_marks(self, y: Int, edit row: [u8]) {
+  claim every at, byte in row { byte == (old row)[at] or @is_marked(at / bytes_per_dot, y) }
+
   for mark in @marks {
     if not (mark.area.top <= y < mark.area.bottom()) { continue }
     edit dots = row[mark.area.left * bytes_per_dot..mark.area.right() * bytes_per_dot]

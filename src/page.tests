@@ -14,6 +14,17 @@ test "marks are painted in their areas and nowhere else" {
   expect sketch(7, 4, [block, lines]) == [".##....", ".##.#.#", "....#.#", "......."]
 }
 
+test "painting around an area leaves its dots, and nothing else of what the row held" {
+  marks = [Mark.solid(Area { left: 0, top: 0, width: 1, height: 3 })]
+  page = Page { image: Image { width: 5, height: 3, dpi: 50 }, marks }
+  var bytes = List.filled(5 * 3 * 3, u8(7))
+  for y in 0..3 {
+    page.paint_around(Area { left: 2, top: 1, width: 2, height: 1 }, y, edit bytes[y * 15..][..15])
+  }
+
+  expect Print { width: 5, height: 3, dpi: 50, bytes }.sketch() == ["#....", "#.oo.", "#...."]
+}
+
 test "a label can be read" {
   expected = """
     ..#......#.........###..

@@ -92,7 +92,7 @@ fn write_print<E>(
     // Within the woven area, the row above is as the weaver left it.
     invariant every files: Files {
       if are_held(views, files) and woven.top < y < woven.top + woven.height {
-        weaver.is_ready(part_in(row, woven), views, files, were_erased: false)
+        weaver.is_ready(part_in(row, woven), views, files)
       }
     }
 
@@ -100,13 +100,11 @@ fn write_print<E>(
       if are_held(views, files) { shows_panel(rows, woven, wall, panel, views, files) }
     }
 
-    // Painting the marks erases the picture. That's wanted just below it, where there may be no
-    // edge, but it also happens in the bleed, where crop marks begin and end.
-    is_repainted = edges.has(y) or y == woven.bottom()
-    if is_repainted { page.paint_row(y, edit row) }
+    // There may be no edge just below the woven area, but its last row has to be painted out.
+    if edges.has(y) or y == woven.bottom() { page.paint_around(woven, y, edit row) }
     if woven.top <= y < woven.bottom() {
       edit dots = row[woven.left * bytes_per_dot..woven.right() * bytes_per_dot]
-      weaver.paint_row(rows_above + y - woven.top, edit dots, views, were_erased: is_repainted)
+      weaver.paint_row(rows_above + y - woven.top, edit dots, views)
     }
 
     output.add(row, write)
@@ -141,7 +139,7 @@ spec fn part_in(row: [u8], woven: Area) -> [u8] {
   if 0 <= start and end <= row.size { row[start..end] } else { [] }
 }
 
-// Whether a row is white wherever it is neither woven nor marked.
+// Whether a row is white wherever it's neither woven nor marked.
 spec fn has_clean_margin(row: [u8], y: Int, page: Page, woven: Area) -> Bool {
   every at, byte in row {
     byte == 255 or woven.has(at / 3, y) or page.is_marked(at / 3, y)

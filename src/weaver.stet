@@ -97,23 +97,19 @@ fn column_at(wall: Wall, dot: Int, view: Dimensions) -> Size {
   pixel_at(wall.stripes.lens_at(dot), wall.lenses, view.width)
 }
 
-// Fills `dots` with the panel's part of the row that's `y` dots from the top of the wall. Unless
-// they `were_erased`, they have to be as the last call left them, since they aren't touched if the
-// row is the same.
-pub fn Weaver.paint_row(edit self, y: Size, edit dots: [u8], views: [ViewFile], were_erased: Bool) {
+// Fills `dots` with the panel's part of the row that's `y` dots from the top of the wall. They
+// have to be as the last call left them, since they aren't touched if the row is the same.
+pub fn Weaver.paint_row(edit self, y: Size, edit dots: [u8], views: [ViewFile]) {
   claim never uses files except [files.read]
   claim @wall == old @wall and @across == old @across
   claim every files: Files {
-    if succeeds
-        and are_held(views, files)
-        and (old self).is_ready(old dots, views, files, were_erased) {
-      is_row_from(dots, @wall, views, files, @across.start, y)
-        and @is_ready(dots, views, files, were_erased: false)
+    if succeeds and are_held(views, files) and (old self).is_ready(old dots, views, files) {
+      is_row_from(dots, @wall, views, files, @across.start, y) and @is_ready(dots, views, files)
     }
   }
 
   // A pixel is usually many dots high, and so most rows are the same as the one before.
-  if @load_pieces(y, views) or were_erased { @pattern.apply(@source, edit dots) }
+  if @load_pieces(y, views) { @pattern.apply(@source, edit dots) }
 }
 
 // Returns whether any piece had to be read.

@@ -34,7 +34,7 @@ fn rejoined_rows(wall: Wall, views: [View]) -> List<List<u8>> {
     var weaver = Weaver(wall, panel.across, view_files)
     var dots = List.filled(panel.across.size() * 3, u8(0))
     for y, edit joined in rows {
-      weaver.paint_row(y, edit dots, view_files, were_erased: false)
+      weaver.paint_row(y, edit dots, view_files)
       joined.extend(dots)
     }
   }
@@ -82,7 +82,7 @@ test "any run of a row's dots can be woven by itself, even within one lens" (
   for end in start + 1..=numerator {
     var weaver = Weaver(wall, Span { start, end }, view_files)
     var dots = List.filled((end - start) * 3, u8(0))
-    weaver.paint_row(0, edit dots, view_files, were_erased: false)
+    weaver.paint_row(0, edit dots, view_files)
     expect dots == row[start * 3..end * 3]
   }
 }

@@ -68,17 +68,10 @@ pub spec fn Weaver.is_new(self, views: [ViewFile]) -> Bool {
 }
 
 // Whether neither cache is stale: the pieces match the files, and `dots` match the pieces unless
-// there's one still to be loaded, or they're known to have been erased.
-pub spec fn Weaver.is_ready(
-  self,
-  dots: [u8],
-  views: [ViewFile],
-  files: Files,
-  were_erased: Bool,
-) -> Bool {
+// there's one still to be loaded.
+pub spec fn Weaver.is_ready(self, dots: [u8], views: [ViewFile], files: Files) -> Bool {
   are_copies(@pieces, @source, views, files)
-    and (were_erased
-      or (@pieces.size > 0 and @pieces[0].loaded_row is none)
+    and ((@pieces.size > 0 and @pieces[0].loaded_row is none)
       or (dots.size == @pattern.sources.size
         and every at, byte in dots { @source.get(@pattern.sources[at]) == byte }))
 }
