@@ -38,9 +38,14 @@ fn refusal(exit_code: u8, message: Str) -> CommandResult {
   CommandResult { exit_code, stderr: "interlace: {message}\n" }
 }
 
-fn print_at(path: Str) -> Print {
-  Print(read_file_bytes(path) else panic("the print is missing"))
+// The simulated disk is in memory, and a thorough run also tries much larger numbers in a job.
+fn cap_disk() {
+  main_host().edit_disk(disk => { disk.free_bytes = 30_000_000 })
 }
+
+fn text_at(path: Str) -> Text { read_file(path) else panic("{path} is missing") }
+fn bytes_at(path: Str) -> List<u8> { read_file_bytes(path) else panic("{path} is missing") }
+fn print_at(path: Str) -> Print { Print(bytes_at(path)) }
 
 test "calibrate saves the strips and their instructions" with scenarios {
   with_tool(() => {
@@ -66,13 +71,17 @@ test "the instructions end with a second round, which can be run as they give it
 
     """
   with_tool(() => {
-    // The simulated disk is in memory, and a thorough run also tries much larger numbers.
-    main_host().edit_disk(disk => { disk.free_bytes = 20_000_000 })
+    cap_disk()
     expect run_command("calibrate --dpi 100 --lpi 10.12 --length 1200 --step 0.0025 --out strips")
       == CommandResult {}
-    expect (read_file("strips/instructions.txt") else panic("it's missing")).ends_with(ending)
+    expect text_at("strips/instructions.txt").ends_with(ending)
   })
 }
+
+const how_to_mount = """
+  Mount the panels in this order. Lengths are in mm, after trimming. Measure each
+  position from the wall's bottom left corner, and not from the panel before it.
+  """
 
 test "a plan lists the panels in mounting order" with scenarios {
   with_tool(() => {
@@ -82,8 +91,7 @@ test "a plan lists the panels in mounting order" with scenarios {
       Views    12, each with 1500/1003 (1.4955) dots per lens
       Order    sheets of at least 3015 x 1214 mm, with the ridges upright
 
-      Mount the panels in this order. Lengths are in mm, after trimming. Measure each
-      position from the wall's bottom left corner, and not from the panel before it.
+      {how_to_mount}
 
       step  panel     left   bottom    width   height  lenses
          1  r1c1      0.00     0.00  2999.63  1199.97    4738
@@ -108,8 +116,7 @@ test "a wall is aimed at its middle by default" with scenarios {
       Walk     3703.64 mm shows every view once
       Order    sheets of at least 1215 x 1214 mm, with the ridges upright
 
-      Mount the panels in this order. Lengths are in mm, after trimming. Measure each
-      position from the wall's bottom left corner, and not from the panel before it.
+      {how_to_mount}
 
       step  panel     left   bottom    width   height  lenses
          1  r1c1      0.00     0.00  1200.02  1199.98    1895
@@ -141,8 +148,7 @@ test "an aimed cut that's halfway across a dot goes left" with scenarios {
       Walk     4.50 mm shows every view once
       Order    sheets of at least 21 x 21 mm, with the ridges upright
 
-      Mount the panels in this order. Lengths are in mm, after trimming. Measure each
-      position from the wall's bottom left corner, and not from the panel before it.
+      {how_to_mount}
 
       step  panel  left  bottom  width  height  lenses
          1  r1c1   0.00    0.00   2.20    5.00       3
@@ -167,8 +173,7 @@ test "a wall can be aimed from its right edge" with scenarios {
       Walk     1146.85 mm shows every view once
       Order    sheets of at least 1017 x 1014 mm, with the ridges upright
 
-      Mount the panels in this order. Lengths are in mm, after trimming. Measure each
-      position from the wall's bottom left corner, and not from the panel before it.
+      {how_to_mount}
 
       step  panel     left  bottom    width   height  lenses
          1  r1c1      0.00    0.00  1001.69  1000.00     787
@@ -193,8 +198,7 @@ test "an aimed plan is exact along a kilometer" with scenarios {
       Walk     63.45 mm shows every view once
       Order    sheets of at least 333414 x 1014 mm, with the ridges upright
 
-      Mount the panels in this order. Lengths are in mm, after trimming. Measure each
-      position from the wall's bottom left corner, and not from the panel before it.
+      {how_to_mount}
 
       step  panel       left  bottom      width   height    lenses
          1  r1c1        0.00    0.00  333299.98  1000.00  52509639
@@ -229,8 +233,7 @@ test "a plan gives its bleed after the views, and the same table as without it" 
       Bleed    0.51 mm past each seam
       Order    sheets of at least 1216 x 1214 mm, with the ridges upright
 
-      Mount the panels in this order. Lengths are in mm, after trimming. Measure each
-      position from the wall's bottom left corner, and not from the panel before it.
+      {how_to_mount}
 
       step  panel     left   bottom    width   height  lenses
          1  r1c1      0.00     0.00  1199.73  1199.98    1895
@@ -262,8 +265,7 @@ test "an aimed plan gives its bleed after the walk" with scenarios {
       Bleed    0.34 mm past each seam
       Order    sheets of at least 1015 x 1214 mm, with the ridges upright
 
-      Mount the panels in this order. Lengths are in mm, after trimming. Measure each
-      position from the wall's bottom left corner, and not from the panel before it.
+      {how_to_mount}
 
       step  panel     left  bottom    width   height  lenses
          1  r1c1      0.00    0.00   999.74  1199.98    1579
@@ -286,8 +288,7 @@ test "a bleed that's a whole number of dots isn't rounded up" with scenarios {
       Bleed    0.30 mm past each seam
       Order    sheets of at least 117 x 66 mm, with the ridges upright
 
-      Mount the panels in this order. Lengths are in mm, after trimming. Measure each
-      position from the wall's bottom left corner, and not from the panel before it.
+      {how_to_mount}
 
       step  panel    left  bottom   width  height  lenses
          1  r1c1     0.00    0.00  100.00   50.00     100
@@ -310,8 +311,7 @@ test "a wall of one panel shows its bleed, rounded up to a dot" with scenarios {
       Bleed    0.40 mm past each seam
       Order    sheets of at least 217 x 116 mm, with the ridges upright
 
-      Mount the panels in this order. Lengths are in mm, after trimming. Measure each
-      position from the wall's bottom left corner, and not from the panel before it.
+      {how_to_mount}
 
       step  panel  left  bottom   width  height  lenses
          1  r1c1   0.00    0.00  200.00  100.00     200
@@ -330,8 +330,7 @@ test "a bleed of 0 has no line in the plan" with scenarios {
       Views    2, each with 5 dots per lens
       Order    sheets of at least 117 x 116 mm, with the ridges upright
 
-      Mount the panels in this order. Lengths are in mm, after trimming. Measure each
-      position from the wall's bottom left corner, and not from the panel before it.
+      {how_to_mount}
 
       step  panel    left  bottom   width  height  lenses
          1  r1c1     0.00    0.00  100.00  100.00     100
@@ -356,8 +355,7 @@ test "the sheets to order cover the frame, which goes around the bleed" with sce
       Bleed    3.01 mm past each seam
       Order    sheets of at least 117 x 114 mm, with the ridges upright
 
-      Mount the panels in this order. Lengths are in mm, after trimming. Measure each
-      position from the wall's bottom left corner, and not from the panel before it.
+      {how_to_mount}
 
       step  panel   left  bottom   width  height  lenses
          1  r1c1    0.00    0.00   99.40   99.99     157
@@ -378,8 +376,7 @@ test "a sheet that comes to a whole number of mm isn't rounded up" with scenario
       Views    2, each with 2 dots per lens
       Order    sheets of at least 216 x 116 mm, with the ridges upright
 
-      Mount the panels in this order. Lengths are in mm, after trimming. Measure each
-      position from the wall's bottom left corner, and not from the panel before it.
+      {how_to_mount}
 
       step  panel  left  bottom   width  height  lenses
          1  r1c1   0.00    0.00  200.00  100.40     500
@@ -398,8 +395,7 @@ test "a sheet that's one dot over a whole number of mm is rounded up" with scena
       Views    2, each with 5/2 (2.5000) dots per lens
       Order    sheets of at least 217 x 117 mm, with the ridges upright
 
-      Mount the panels in this order. Lengths are in mm, after trimming. Measure each
-      position from the wall's bottom left corner, and not from the panel before it.
+      {how_to_mount}
 
       step  panel  left  bottom   width  height  lenses
          1  r1c1   0.00    0.00  200.00  100.50     400
@@ -419,8 +415,7 @@ test "the sheets to order fit the middle panel, which has a bleed on every side"
       Bleed    2.00 mm past each seam
       Order    sheets of at least 121 x 70 mm, with the ridges upright
 
-      Mount the panels in this order. Lengths are in mm, after trimming. Measure each
-      position from the wall's bottom left corner, and not from the panel before it.
+      {how_to_mount}
 
       step  panel    left  bottom   width  height  lenses
          1  r1c1     0.00    0.00  100.00   50.00     100
@@ -448,8 +443,7 @@ test "the sheets to order have no room for a bleed beyond the picture" with scen
       Bleed    10.00 mm past each seam
       Order    sheets of at least 29 x 22 mm, with the ridges upright
 
-      Mount the panels in this order. Lengths are in mm, after trimming. Measure each
-      position from the wall's bottom left corner, and not from the panel before it.
+      {how_to_mount}
 
       step  panel  left  bottom  width  height  lenses
          1  r1c1   0.00    0.00   4.00    3.00       4
@@ -620,8 +614,7 @@ table Sliver | views: Int | columns: Int | width: Int | height: Int | job: Str {
 test "an aimed panel can be too narrow to show every view" with scenarios {
   wall = each(Sliver.all)
   with_tool(() => {
-    // The simulated disk is in memory, and a thorough run also tries much larger numbers.
-    main_host().edit_disk(disk => { disk.free_bytes = 30_000_000 })
+    cap_disk()
     write_file("a.ppm", "P6 1 1 255 abc")
     expect run_command("weave {"a.ppm ".repeat(wall.views)}{wall.job} --out job")
       == CommandResult {}
@@ -709,8 +702,7 @@ test "each print goes on past its cuts with the unsplit picture, and no further"
 
 test "a bleed is whole beside the crop marks, where the views' rows don't change" with scenarios {
   with_tool(() => {
-    // The simulated disk is in memory, and a thorough run also tries much larger numbers.
-    main_host().edit_disk(disk => { disk.free_bytes = 10_000_000 })
+    cap_disk()
     write_file("a.ppm", "P6 1 1 255 z00")
     write_file("b.ppm", "P6 1 1 255 00z")
     job = "--dpi 254 --pitch 1 --wall 20x10 --panels 2x2 --bleed 0.4"
@@ -736,7 +728,7 @@ test "a bleed changes no print if it's 0, or if there's no seam" with scenarios 
     expect run_command("{job} -o plain") == CommandResult {}
     expect run_command("{job} --bleed {bleed} -o job") == CommandResult {}
     for column in 1..=columns {
-      expected = read_file_bytes("plain/r1c{column}.tif") else panic("it's missing")
+      expected = bytes_at("plain/r1c{column}.tif")
       expect read_file_bytes("job/r1c{column}.tif") == expected
     }
   })
@@ -749,7 +741,7 @@ test "a bleed changes just its own lines of mounting.txt, and the sheets' size" 
     expect run_command("{job} -o plain") == CommandResult {}
     expect run_command("{job} --bleed 0 -o zero") == CommandResult {}
     expect run_command("{job} --bleed 1 -o job") == CommandResult {}
-    plain = read_file("plain/mounting.txt") else panic("it's missing")
+    plain = text_at("plain/mounting.txt")
     expect read_file("zero/mounting.txt") == plain
 
     order = "Order    sheets of at least"
@@ -789,7 +781,7 @@ test "a job's folder has its plan and instructions" with scenarios {
   with_tool(() => {
     expect run_command("weave a b c {small_job} --panels 2x2 -o job") == CommandResult {}
     planned = run_command("plan --views 3 {small_job} --panels 2x2").stdout
-    mounting = read_file("job/mounting.txt") else panic("it's missing")
+    mounting = text_at("job/mounting.txt")
     expect mounting.starts_with(planned) and mounting.contains("a margin of 12.19 mm (24 dots)")
   })
 }
@@ -812,7 +804,7 @@ test "only an aimed job's instructions say where to put the eye" with scenarios 
     job = "{small_job} --panels 2x2 --distance 3000 --thickness 0.8 {option}"
     expect run_command("weave a b c {job} -o job") == CommandResult {}
     planned = run_command("plan --views 3 {job}").stdout
-    mounting = read_file("job/mounting.txt") else panic("it's missing")
+    mounting = text_at("job/mounting.txt")
     expect planned.contains("Visitor  3000.00 mm") and mounting.starts_with(planned)
     expect mounting.ends_with(plan.instructions(50, none, 0).replace(unaimed, aimed))
   })
@@ -839,7 +831,7 @@ test "mounting.txt lists the views between its table and its instructions" with 
 
 // Returns what follows each view's number in job/mounting.txt.
 fn listed_views() -> List<Text> {
-  mounting = read_file("job/mounting.txt") else panic("it's missing")
+  mounting = text_at("job/mounting.txt")
   var names = List<Text>()
   for line in mounting.lines() {
     if line.strip_prefix("view {names.size + 1}: ") is some(name) { names.push(name) }
@@ -977,9 +969,7 @@ test "whenever Ctrl-C comes, a job is either finished or leaves nothing" with sc
   // The longest delays come after the job has ended.
   delay = 10ms * each(0..40)
   with_tool(() => {
-    // The simulated disk is in memory, and a thorough run also tries much larger numbers in the
-    // job.
-    main_host().edit_disk(disk => { disk.free_bytes = 10_000_000 })
+    cap_disk()
     job = "weave a b {small_job} --panels 2x1"
     expect run_command("{job} -o whole") == CommandResult {}
     before = files_on_disk()
@@ -1017,8 +1007,7 @@ test "whichever file is lost, and whenever, until all are written, the job fails
   victim = saver.files[each(0..saver.files.size)]
   out: Text = if each(true, false) { "job" } else { "x".repeat(250) }
   with_tool(() => {
-    // The simulated disk is in memory, and a thorough run also tries much larger numbers.
-    main_host().edit_disk(disk => { disk.free_bytes = 10_000_000 })
+    cap_disk()
     expect run_command("{saver.command} -o whole") == CommandResult {}
     before = files_on_disk()
 
@@ -1100,7 +1089,7 @@ test "a folder with a very long name gets the same files" with scenarios {
     }
 
     for name in ["r1c1.tif", "r1c2.tif", "mounting.txt"] {
-      expected = read_file_bytes("job/{name}") else panic("it's missing")
+      expected = bytes_at("job/{name}")
       expect read_file_bytes("{long_name}/{name}") == expected
     }
   })
