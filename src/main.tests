@@ -478,21 +478,50 @@ test "a plan is refused if a view would get less than a dot" with scenarios {
   })
 }
 
-table BadOption | arguments: Str          | message: Str {
-  no_spacing    | ""                      | "give the spacing by either --lpi or --pitch"
-  two_spacings  | "--lpi 40 --pitch 1"    | "give the spacing by either --lpi or --pitch"
-  zero_lpi      | "--lpi 0"               | "--lpi: has to be from 0.01 to 10000"
-  inexact       | "--lpi 40.1234567"      | "--lpi has to be a number with at most 6 decimal places"
-  one_view      | "--lpi 40 --views 1"    | "--views: has to be at least 2"
-  no_panels     | "--lpi 40 --panels 0x1" | "--panels must be columns and rows, such as 5x2"
-  no_height     | "--lpi 40 --wall 900"   | "--wall must be a size in mm such as 6000x2400, with no side over 1000000"
+const with_lpi = "--lpi 40.12 --panels 2x2"
+const with_aim = "--lpi 40.12 --distance 3000 --thickness 0.8"
+
+// The `wrong` options follow those that are `right`.
+table BadOption   | right: Str | wrong: Str           | message: Str {
+  no_spacing      | ""         | ""                   | "give the spacing by either --lpi or --pitch"
+  two_spacings    | with_lpi   | "--pitch 1"          | "give the spacing by either --lpi or --pitch"
+  zero_lpi        | ""         | "--lpi 0"            | "--lpi: has to be from 0.01 to 10000"
+  inexact         | ""         | "--lpi 40.1234567"   | "--lpi has to be a number with at most 6 decimal places"
+  no_panels       | with_lpi   | "--panels 0x1"       | "--panels must be columns and rows, such as 5x2"
+  no_height       | with_lpi   | "--wall 900"         | "--wall must be a size in mm such as 6000x2400, with no side over 1000000"
+  too_near        | with_aim   | "--distance 99"      | "--distance: has to be from 100 to 100000"
+  too_far         | with_aim   | "--distance 100001"  | "--distance: has to be from 100 to 100000"
+  not_whole       | with_aim   | "--distance 3000.5"  | "--distance has to be an integer"
+  too_thin        | with_aim   | "--thickness 0"      | "--thickness: has to be from 0.001 to 20"
+  too_thick       | with_aim   | "--thickness 20.001" | "--thickness: has to be from 0.001 to 20"
+  too_exact       | with_aim   | "--thickness 0.8001" | "--thickness has to be a number with at most 3 decimal places"
+  low_index       | with_aim   | "--index 0.999"      | "--index: has to be from 1 to 2"
+  high_index      | with_aim   | "--index 2.001"      | "--index: has to be from 1 to 2"
+  exact_index     | with_aim   | "--index 1.5601"     | "--index has to be a number with at most 3 decimal places"
+  left_of_wall    | with_aim   | "--spot -1"          | "--spot: has to be from 0 to the wall's width"
+  right_of_wall   | with_aim   | "--spot 6001"        | "--spot: has to be from 0 to the wall's width"
+  exact_spot      | with_aim   | "--spot 0.5"         | "--spot has to be an integer"
+  near_bench      | with_aim   | "--bench 99"         | "--bench: has to be from 100 to 100000"
+  far_bench       | with_aim   | "--bench 100001"     | "--bench: has to be from 100 to 100000"
+  negative_bleed  | with_lpi   | "--bleed -0.001"     | "--bleed: has to be from 0 to 10"
+  wide_bleed      | with_lpi   | "--bleed 10.001"     | "--bleed: has to be from 0 to 10"
+  exact_bleed     | with_lpi   | "--bleed 0.0005"     | "--bleed has to be a number with at most 3 decimal places"
+  bleed_with_unit | with_lpi   | "--bleed 3mm"        | "--bleed has to be a number with at most 3 decimal places"
 }
 
 test "a wrong option is named" with scenarios {
-  bad = each(BadOption.all)
+  (bad, command) = (each(BadOption.all), each("plan --views 4", "weave a b --out job"))
   with_tool(() => {
-    expect run_command("plan --views 4 --dpi 600 --wall 900x600 {bad.arguments}")
+    cap_disk()
+    expect run_command("{command} --dpi 600 --wall 6000x2400 {bad.right} {bad.wrong}")
       == refusal(2, "{bad.message} (see --help)")
+  })
+}
+
+test "a plan needs two views" with scenarios {
+  with_tool(() => {
+    expect run_command("plan --views 1 {six_meter_job}")
+      == refusal(2, "--views: has to be at least 2 (see --help)")
   })
 }
 
@@ -509,48 +538,6 @@ test "any option for aiming needs both the distance and the thickness" with scen
   with_tool(() => {
     expect run_command("plan --views 12 {six_meter_job} {given}")
       == refusal(2, "aiming a wall needs both --distance and --thickness (see --help)")
-  })
-}
-
-table BadAim    | arguments: Str       | message: Str {
-  too_near      | "--distance 99"      | "--distance: has to be from 100 to 100000"
-  too_far       | "--distance 100001"  | "--distance: has to be from 100 to 100000"
-  not_whole     | "--distance 3000.5"  | "--distance has to be an integer"
-  too_thin      | "--thickness 0"      | "--thickness: has to be from 0.001 to 20"
-  too_thick     | "--thickness 20.001" | "--thickness: has to be from 0.001 to 20"
-  too_exact     | "--thickness 0.8001" | "--thickness has to be a number with at most 3 decimal places"
-  low_index     | "--index 0.999"      | "--index: has to be from 1 to 2"
-  high_index    | "--index 2.001"      | "--index: has to be from 1 to 2"
-  exact_index   | "--index 1.5601"     | "--index has to be a number with at most 3 decimal places"
-  left_of_wall  | "--spot -1"          | "--spot: has to be from 0 to the wall's width"
-  right_of_wall | "--spot 6001"        | "--spot: has to be from 0 to the wall's width"
-  exact_spot    | "--spot 0.5"         | "--spot has to be an integer"
-  near_bench    | "--bench 99"         | "--bench: has to be from 100 to 100000"
-  far_bench     | "--bench 100001"     | "--bench: has to be from 100 to 100000"
-}
-
-test "a wrong value for aiming is named" with scenarios {
-  bad = each(BadAim.all)
-  with_tool(() => {
-    expect run_command(
-      "plan --views 12 {six_meter_job} --distance 3000 --thickness 0.8 {bad.arguments}"
-    ) == refusal(2, "{bad.message} (see --help)")
-  })
-}
-
-table BadBleed | typed: Str | message: Str {
-  negative     | "-0.001"   | "--bleed: has to be from 0 to 10"
-  too_wide     | "10.001"   | "--bleed: has to be from 0 to 10"
-  too_exact    | "0.0005"   | "--bleed has to be a number with at most 3 decimal places"
-  with_unit    | "3mm"      | "--bleed has to be a number with at most 3 decimal places"
-}
-
-test "a wrong bleed is named" with scenarios {
-  (bad, command) = (each(BadBleed.all), each("plan --views 2", "weave a b --out job"))
-  with_tool(() => {
-    expect run_command(
-      "{command} --dpi 254 --pitch 1 --wall 20x10 --panels 2x2 --bleed {bad.typed}"
-    ) == refusal(2, "{bad.message} (see --help)")
   })
 }
 
