@@ -30,6 +30,45 @@ test "a plan lists the panels in mounting order" with scenarios {
   })
 }
 
+test "columns and rows that can't be equal differ by one lens or one dot" with scenarios {
+  with_tool(() => {
+    expected = """
+      Picture  25.40 x 0.99 mm, 720 x 28 dots at 720 dpi
+      Lenses   60, each 12 dots wide
+      Views    12, each with 1 dots per lens
+      Order    sheets of at least 18 x 15 mm, with the ridges upright
+
+      {how_to_mount}
+
+      step  panel   left  bottom  width  height  lenses
+         1  r1c1    0.00    0.00   3.39    0.32       8
+         2  r1c2    3.39    0.00   3.81    0.32       9
+         3  r1c3    7.20    0.00   3.39    0.32       8
+         4  r1c4   10.58    0.00   3.81    0.32       9
+         5  r1c5   14.39    0.00   3.39    0.32       8
+         6  r1c6   17.78    0.00   3.81    0.32       9
+         7  r1c7   21.59    0.00   3.81    0.32       9
+         8  r2c1    0.00    0.32   3.39    0.32       8
+         9  r2c2    3.39    0.32   3.81    0.32       9
+        10  r2c3    7.20    0.32   3.39    0.32       8
+        11  r2c4   10.58    0.32   3.81    0.32       9
+        12  r2c5   14.39    0.32   3.39    0.32       8
+        13  r2c6   17.78    0.32   3.81    0.32       9
+        14  r2c7   21.59    0.32   3.81    0.32       9
+        15  r3c1    0.00    0.64   3.39    0.35       8
+        16  r3c2    3.39    0.64   3.81    0.35       9
+        17  r3c3    7.20    0.64   3.39    0.35       8
+        18  r3c4   10.58    0.64   3.81    0.35       9
+        19  r3c5   14.39    0.64   3.39    0.35       8
+        20  r3c6   17.78    0.64   3.81    0.35       9
+        21  r3c7   21.59    0.64   3.81    0.35       9
+
+      """
+    expect run_command("plan --views 12 --dpi 720 --lpi 60 --wall 25.4x1 --panels 7x3")
+      == CommandResult { stdout: expected }
+  })
+}
+
 test "a wall is aimed at its middle by default" with scenarios {
   with_tool(() => {
     expected = """

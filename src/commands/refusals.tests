@@ -1,8 +1,11 @@
 // Which jobs and views are refused, and why.
 
-import server/scenarios { CommandResult, read_file, read_file_bytes, run_command, write_file }
+import server/scenarios {
+  CommandResult, main_host, read_file, read_file_bytes, run_command, write_file,
+}
 import ../main {
-  close_up, files_on_disk, print_at, refusal, small_job, tiny_job, trimmed, with_tool,
+  bytes_at, cap_disk, close_up, files_on_disk, print_at, refusal, small_job, tiny_job, trimmed,
+  with_tool,
 }
 
 table BadJob | arguments: Str      | exit_code: u8 | message: Str {
@@ -20,6 +23,29 @@ test "a job that's refused says why, and saves nothing" with scenarios {
     expect run_command("weave {bad.arguments} {small_job} {aiming} {bleed} -o job")
       == refusal(bad.exit_code, bad.message)
     expect read_file_bytes("job/r1c1.tif") is none and read_file("job/mounting.txt") is none
+  })
+}
+
+table NearMiss | command: Str                                    | exit_code: u8            | message: Str {
+  crowded      | "plan --views 12 --dpi 720 --lpi 60.000001 --wall 25.4x1 --panels 7x3" | 1 | "each of 12 views would get less than one dot per lens: there's only room for 11"
+  narrow       | "weave a b {tiny_job} --panels 20x1 --out job"  | 1                        | "a panel would have no whole lens: the wall only has 19 in all"
+  low          | "weave a b {tiny_job} --panels 19x20 --out job" | 1                        | "a panel would have no row of dots: the wall only has 19 in all"
+  taken        | "weave a b {tiny_job} --out taken"              | 1                        | "couldn't create taken: it already exists"
+  deep_color   | "weave a deep.ppm {tiny_job} --out job"         | 1                        | `"deep.ppm": its colors don't have 8 bits each`
+  fine_strip   | "calibrate --dpi 100 --lpi 50 --step 0.000001 --strips 3 --out job" | 1    | "each of 2 views would get less than one dot per lens: there's only room for 1"
+  two_spacings | "plan --views 2 --dpi 254 --lpi 25.4 --pitch 1 --wall 20x10" | 2           | "give the spacing by either --lpi or --pitch (see --help)"
+}
+
+test "a command that only just fails makes no folder and changes no file" with scenarios {
+  miss = each(NearMiss.all)
+  with_tool(() => {
+    cap_disk()
+    write_file("deep.ppm", "P6 1 1 65535 aabbcc")
+    write_file("taken/keep.txt", "keep")
+    before = files_on_disk().map(name => (name, bytes_at(name)))
+    expect run_command(miss.command) == refusal(miss.exit_code, miss.message)
+    expect files_on_disk().map(name => (name, bytes_at(name))) == before
+    expect not main_host().edit_disk(disk => disk.is_folder("job"))
   })
 }
 
