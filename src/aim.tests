@@ -1,5 +1,6 @@
-// The thickest sheet, from as near as can be. Its lenses are 5/6 as wide as their stripes.
-fn close_up(spot_dot: Int) -> Aim {
+// The thickest sheet, from as near as can be. Its lenses are 5/6 as wide as their stripes, which is
+// as far as aiming can move a cut.
+pub fn close_up(spot_dot: Int) -> Aim {
   Aim { distance: 100, spot: spot_dot * ticks_per_dot, thickness: 20, index: 1, bench: 100 }
 }
 

@@ -1,4 +1,4 @@
-import ./prints { Print }
+import ./page { print_of }
 import ./stripes { TooManyViews }
 
 test "the spacings are exact, and centered on the one that was given" {
@@ -8,9 +8,7 @@ test "the spacings are exact, and centered on the one that was given" {
 }
 
 test "each strip has its own label, and is black under the middle half of each lens" {
-  var file = List<u8>()
-  strips_page([7.3, 12.5, 25], 254, 50).write(bytes => file.extend(bytes))
-  rows = Print(file).sketch()
+  rows = print_of(strips_page([7.3, 12.5, 25], 254, 50)).sketch()
   for strip, tenths in [73, 125, 250] {
     // A dot's center is (x + 1/2) * lpi / dpi lenses along. This takes it in thousandths.
     lines =

@@ -2,10 +2,15 @@ import ./prints { Print }
 
 type Few = Int where 0 <= it <= 5
 
-fn sketch(width: Int, height: Int, marks: [Mark]) -> List<Text> {
+// Writes a page, and reads it back.
+pub fn print_of(page: Page) -> Print {
   var file = List<u8>()
-  Page { image: Image { width, height, dpi: 50 }, marks }.write(bytes => file.extend(bytes))
-  Print(file).sketch()
+  page.write(bytes => file.extend(bytes))
+  Print(file)
+}
+
+fn sketch(width: Int, height: Int, marks: [Mark]) -> List<Text> {
+  print_of(Page { image: Image { width, height, dpi: 50 }, marks }).sketch()
 }
 
 test "marks are painted in their areas and nowhere else" {

@@ -1,5 +1,5 @@
-import ./aim { Aim }
-import ./prints { Print }
+import ./aim { close_up }
+import ./page { print_of }
 import ./stripes { Pitch, Stripes }
 import ./units { Dots, Millimeters }
 import ./wall { Grid, WallSize }
@@ -17,9 +17,7 @@ fn nine_panels(dpi: Dpi, width: Millimeters, bleed: Dots) -> Wall {
 }
 
 fn sketch(wall: Wall, column: Int) -> List<Text> {
-  var file = List<u8>()
-  lay_out(wall, wall.panel(column, 0), column).page().write(bytes => file.extend(bytes))
-  Print(file).sketch()
+  print_of(lay_out(wall, wall.panel(column, 0), column).page()).sketch()
 }
 
 fn areas_of(marks: [Mark]) -> List<Area> { marks.map(mark => mark.area) }
@@ -38,9 +36,7 @@ test "at a printer's resolution, a clear band runs between the picture and its f
   panel = wall.panel(column, 0)
   band = woven_area(panel, wall.dpi).grown(page.cell_size(wall.dpi))
   blank = List.filled(band.width * 3, u8(255))
-  var file = List<u8>()
-  lay_out(wall, panel, column).page().write(bytes => file.extend(bytes))
-  print = Print(file)
+  print = print_of(lay_out(wall, panel, column).page())
   for y in band.top..band.bottom() { expect print.dots(y, band.left, band.right()) == blank }
 }
 
@@ -70,7 +66,7 @@ test "lines of one dot keep their spacing across the wall's left edge" {
 test "an aimed panel's frame has lines of its own on all four sides, and its crop marks move" {
   stripes = Stripes(Pitch { dots: 12, lenses: 1 }, 4)
   wall = Wall(stripes, 50, WallSize { width: 50, height: 2 }, Grid { columns: 2, rows: 1 })
-    .aimed(Aim { distance: 100, spot: 0, thickness: 20, index: 1, bench: 100 })
+    .aimed(close_up(0))
 
   // The cut moves from dot 48 to 40, so the middles are at 20 and 68. Lens 0's line is then at 2 on
   // the first panel, and at -7.6 on the second. The frames start at dots -13 and 27.
@@ -128,11 +124,10 @@ fn are_apart(a: Area, b: Area) -> Bool {
 }
 
 test "a bleed moves no alignment line against the cuts, even if it's on only one side" {
-  aim = Aim { distance: 100, spot: 0, thickness: 20, index: 1, bench: 100 }
   (is_aimed, column) = (each(false, true), each(0..3))
   frames = [0, 7].map(bleed => {
     wall = nine_panels(50, 100, bleed)
-    rows = sketch(if is_aimed { wall.aimed(aim) } else { wall }, column)
+    rows = sketch(if is_aimed { wall.aimed(close_up(0)) } else { wall }, column)
     (some(left), some(right)) =
       (rows[0].find('#'), rows[0].find_last('#')) else panic("no crop marks")
     copy rows[11][left - 12..right + 13]

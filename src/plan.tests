@@ -1,5 +1,5 @@
 import sim
-import ./walls { draw_wall }
+import ./random_walls { random_wall }
 
 // Reads the width and height in mm that a plan says to order.
 fn size_to_order(plan: Str) -> (Int, Int) {
@@ -21,7 +21,7 @@ test "the size to order is the least that covers every frame, with a lens to spa
   bleed: u8,
   is_aimed: Bool,
 ) {
-  wall = draw_wall(dpi, 2 + Sim.below(20), bleed, is_aimed)
+  wall = random_wall(dpi, 2 + Sim.below(20), bleed, is_aimed)
   (width, height) = size_to_order(describe(wall))
   frames = wall.mounting_order().map(panel => frame_size(wall, panel))
 
@@ -38,7 +38,7 @@ test "the margin leads to every cut, or else the instructions say not to go by i
   bleed: u8,
   is_aimed: Bool,
 ) {
-  wall = draw_wall(dpi, 2, bleed, is_aimed)
+  wall = random_wall(dpi, 2, bleed, is_aimed)
   text = instructions(wall.dpi, wall.aim, wall.bleed)
   if text.contains("find the cuts by the crop marks alone") {
     expect bleed > 0

@@ -1,6 +1,15 @@
 import system { FakeDisk }
+import ./model { View }
 
 with Fs, Disk, FileInfo, FileControl = FakeDisk.new()
+
+// Saves the views as 0.ppm, 1.ppm and so on, and opens them.
+pub fn open_all(views: [View]) -> List<ViewFile> {
+  List.filled_by(views.size, index => {
+    io.save("./{index}.ppm", views[index].file())
+    ViewFile.open("./{index}.ppm")
+  })
+}
 
 test "pixels are found after a header of any length" {
   io.save("view.ppm", "P6 #{"x".repeat(each(0, 245, 5000))}\n3 2 255 aaabbbcccdddeeefff")

@@ -1,3 +1,4 @@
+import ./aim { close_up }
 import ./stripes { Pitch }
 
 // At 254 dpi a dot is a tenth of a millimeter, so each of these lenses is 0.45 mm wide.
@@ -46,14 +47,9 @@ test "each panel is mounted once, after those below it and to its left" {
   expect mounted.size == columns * rows
 }
 
-// The lenses are 5/6 as wide as their stripes, which is as far as aiming can move a cut.
-fn close_up(spot: Int) -> Aim {
-  Aim { distance: 100, spot, thickness: 20, index: 1, bench: 100 }
-}
-
 test "aiming moves the cuts, but not the outer edges or the shares of lenses" {
   // From the right edge, the seams at 13.5 and 27 dots move to 18.75 and 30.
-  panels = small_wall(4.5, 1, 3, 1).aimed(close_up(45 * ticks_per_dot)).mounting_order()
+  panels = small_wall(4.5, 1, 3, 1).aimed(close_up(45)).mounting_order()
   expect panels.map(panel => (panel.across.start, panel.across.end, panel.lenses))
     == [(0, 19, 3), (19, 30, 3), (30, 45, 4)]
 }
@@ -65,7 +61,7 @@ test "no aimed panel is empty, even with one narrow lens and the spot beyond the
   wall = Wall(Stripes(Pitch { dots, lenses: 10 }, 2), 254, WallSize { width: 3, height: 1 }, grid)
   for spot in 0..=30 {
     var edge = 0
-    for panel in wall.aimed(close_up(spot * ticks_per_dot)).mounting_order() {
+    for panel in wall.aimed(close_up(spot)).mounting_order() {
       expect panel.across.start == edge and panel.across.end > edge
       edge = panel.across.end
     }

@@ -3,10 +3,12 @@ import sim
 import system { FakeDisk }
 import unix { FakeProcess, Process }
 import ./model { Model, noise }
+import ./page { print_of }
 import ./prints { Print }
+import ./random_walls { random_wall }
 import ./stripes { Pitch, Stripes }
+import ./view_file { open_all }
 import ./wall { Grid, WallSize }
-import ./walls { draw_wall }
 
 with Fs, Disk, FileInfo, FileControl = FakeDisk.new(), Process = FakeProcess.new()
 
@@ -22,9 +24,7 @@ test "a print is its marks and the model's picture, and nothing else" (dpi: LowD
   step = Sim.below(4)
   panel = wall.mounting_order()[step]
 
-  var marks_only = List<u8>()
-  panel_page.lay_out(wall, panel, step).page().write(bytes => marks_only.extend(bytes))
-  var plain = Print(marks_only)
+  var plain = print_of(panel_page.lay_out(wall, panel, step).page())
   unsplit = Model {
     views,
     numerator: pitch.dots,
@@ -41,13 +41,8 @@ test "a print is its marks and the model's picture, and nothing else" (dpi: LowD
     plain.bytes[start..start + dots.size].copy_from(dots)
   }
 
-  view_files = List.filled_by(views.size, index => {
-    io.save("./{index}.ppm", views[index].file())
-    ViewFile.open("./{index}.ppm")
-  })
-
   var file = List<u8>()
-  write_print(wall, panel, step, view_files, bytes => file.extend(bytes))
+  write_print(wall, panel, step, open_all(views), bytes => file.extend(bytes))
   expect Print(file) == plain
 }
 
@@ -58,13 +53,9 @@ test "wherever a wall's cuts fall, every panel is printed with its part of the p
   view_count: ViewCount,
   bleed: FewDots,
 ) {
-  wall = draw_wall(50, view_count, each(0, bleed), each(true, false))
+  wall = random_wall(50, view_count, each(0, bleed), each(true, false))
   views = List.filled_by(view_count, seed => noise(1 + Sim.below(60), 1 + Sim.below(3), seed))
-  view_files = List.filled_by(view_count, index => {
-    io.save("./{index}.ppm", views[index].file())
-    ViewFile.open("./{index}.ppm")
-  })
-
+  view_files = open_all(views)
   (pitch, margin) = (wall.stripes.pitch, panel_page.margin(50))
   unsplit = Model {
     views,
@@ -130,10 +121,7 @@ fn disturb(path: Path, how: Disturbance) {
 
 test "whatever happens to a view, and whenever, a finished print shows it as it was opened" {
   (how, victim, moment) = (each(Disturbance.all), each(0..2), each(0..4))
-  views = List.filled_by(2, index => {
-    io.save("./{index}.ppm", noise(20, 50, index).file())
-    ViewFile.open("./{index}.ppm")
-  })
+  views = open_all([noise(20, 50, 0), noise(20, 50, 1)])
 
   // This print is written in four blocks.
   stripes = Stripes(Pitch { dots: 5, lenses: 2 }, 2)

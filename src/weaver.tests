@@ -1,9 +1,9 @@
-import io
 import sim
 import system { FakeDisk }
 import ./model { Model, View, noise }
 import ./stripes { Pitch, Stripes }
 import ./units { Exact }
+import ./view_file { open_all }
 import ./wall { Grid, WallSize }
 
 with Fs, Disk, FileInfo, FileControl = FakeDisk.new()
@@ -17,13 +17,6 @@ fn wall_of(stripes: Stripes, dots_across: Int, dots_up: Int, columns: Int) -> Wa
     WallSize { width: dot * dots_across, height: dot * dots_up },
     Grid { columns, rows: 1 },
   )
-}
-
-fn open_all(views: [View]) -> List<ViewFile> {
-  List.filled_by(views.size, index => {
-    io.save("./{index}.ppm", views[index].file())
-    ViewFile.open("./{index}.ppm")
-  })
 }
 
 // Weaves each panel by itself, and puts their rows side by side.
