@@ -8,12 +8,12 @@ import os
 import random
 import re
 import shutil
-import struct
 import subprocess
 from fractions import Fraction
 from pathlib import Path
 
-HALF = Fraction(1, 2)
+from prints import Print, nearest_dot
+
 INCH = Fraction("25.4")
 
 rng = random.Random(1)
@@ -22,30 +22,22 @@ for name in NAMES:
     Path(name).write_bytes(b"P6 5000 2 255\n" + rng.randbytes(30_000))
 
 
-def nearest_dot(position):
-    return math.ceil(position - HALF)
-
-
 class Panel:
     """A print whose picture starts `left` dots along the wall."""
 
     def __init__(self, path, dpi, left):
-        tiff = Path(path).read_bytes()
-        width, height = struct.unpack_from("<18xI8xI", tiff)
+        page = Print(path)
         cell = math.ceil(dpi / 50)
-        margin = 24 * cell
 
-        def row(y):
-            start = len(tiff) + (y - height) * width * 3
-            return tiff[start : start + width * 3]
+        # A narrow panel's label widens its right margin.
+        left_margin, top_margin, _, bottom_margin = page.margins()
+        assert left_margin == top_margin == bottom_margin == 24 * cell
 
-        # The picture ends at the last crop mark.
-        end = row(height - 1)[::3].rindex(b"\xff\0") + 1
-        self.left, self.right = left, left + end - margin
+        self.left, self.right = left, left + page.trimmed_size[0]
         self.middle = Fraction(self.left + self.right, 2)
-        self.picture = [row(y)[margin * 3 : end * 3] for y in range(margin, height - margin)]
+        self.picture = page.trimmed_rows()
         self.frame_start = left - 13 * cell
-        self.frame = row(11 * cell)[::3][11 * cell : end + 13 * cell]
+        self.frame = page.dots(11 * cell, 11 * cell, page.right + 13 * cell)[::3]
 
 
 def weave(views, dpi, lpi, width, columns, aiming=""):

@@ -5,37 +5,18 @@ Each print is placed by its crop marks, as an installer would, and compared with
 as one panel. wide_wall.py and large_panel.py check that picture against a model.
 """
 import math
-import mmap
 import os
 import random
 import shutil
-import struct
 import subprocess
 from fractions import Fraction
 from pathlib import Path
 
+from prints import Print
+
 rng = random.Random(1)
 for name, height in [("a", 7), ("b", 3)]:
     Path(name).write_bytes(b"P6 5000 %d 255\n" % height + rng.randbytes(15_000 * height))
-
-
-def between_marks(edge):
-    return edge.index(b"\0\xff") + 1, edge.rindex(b"\xff\0") + 1
-
-
-class Print:
-    def __init__(self, path):
-        with open(path, "rb") as file:
-            self.tiff = mmap.mmap(file.fileno(), 0, access=mmap.ACCESS_READ)
-        self.width, self.height = struct.unpack_from("<18xI8xI", self.tiff)
-        self.start = len(self.tiff) - self.width * self.height * 3
-        self.left, self.right = between_marks(self.dots(self.height - 1, 0, self.width)[::3])
-        self.top, self.bottom = between_marks(self.tiff[self.start :: self.width * 3])
-        self.trimmed_size = (self.right - self.left, self.bottom - self.top)
-
-    def dots(self, y, left, right):
-        row = self.start + y * self.width * 3
-        return self.tiff[row + left * 3 : row + right * 3]
 
 
 def check_panel(panel, whole, left, top, bleed, cell):

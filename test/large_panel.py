@@ -5,24 +5,23 @@ It's trimmed by its crop marks, as an installer would. The rows that are checked
 sides of each change in the picture, some of which are beyond the reach of a 32-bit offset.
 """
 import math
-import mmap
 import os
 import random
 import shutil
-import struct
 import subprocess
 import sys
 from fractions import Fraction
 from pathlib import Path
 
+from prints import Print, nearest_dot
+
 DPI, LPI, WIDTH_MM, HEIGHT_MM = 600, "40.12", 1700, 1600
 
-HALF = Fraction(1, 2)
 DOTS_PER_MM = DPI / Fraction("25.4")
 PITCH = DPI / Fraction(LPI)
 LENSES = math.floor(WIDTH_MM * DOTS_PER_MM / PITCH)
 HEIGHT = math.floor(HEIGHT_MM * DOTS_PER_MM)
-EDGES = [math.ceil(PITCH * stripe / 2 - HALF) for stripe in range(2 * LENSES + 1)]
+EDGES = [nearest_dot(PITCH * stripe / 2) for stripe in range(2 * LENSES + 1)]
 
 # Each view has one pixel for each lens.
 rng = random.Random(1)
@@ -39,10 +38,6 @@ def unsplit_row(y):
     return b"".join(pixel * (end - start) for pixel, start, end in zip(pixels, EDGES, EDGES[1:]))
 
 
-def between_marks(edge):
-    return edge.index(b"\0\xff") + 1, edge.rindex(b"\xff\0") + 1
-
-
 if shutil.disk_usage(".").free < 6e9:
     Path(os.environ["SKIP_FILE"]).write_text("it needs 6 GB of disk")
     sys.exit()
@@ -52,29 +47,13 @@ for name, view in zip("ab", VIEWS):
 
 job = f"weave a b --dpi {DPI} --lpi {LPI} --wall {WIDTH_MM}x{HEIGHT_MM} --out job"
 subprocess.run([os.environ["PROGRAM"], *job.split()], check=True)
-with open("job/r1c1.tif", "rb") as file:
-    tiff = mmap.mmap(file.fileno(), 0, access=mmap.ACCESS_READ)
+panel = Print("job/r1c1.tif")
 shutil.rmtree("job")
 
-assert tiff[:8] == b"II+\0\x08\0\0\0"
-[directory] = struct.unpack_from("<Q", tiff, 8)
-[count] = struct.unpack_from("<Q", tiff, directory)
-fields = dict(struct.unpack_from("<H10xQ", tiff, directory + 8 + 20 * at) for at in range(count))
-width, height, strip_offsets, strip_rows = (fields[tag] for tag in (256, 257, 273, 278))
-
-
-def row_offset(y):
-    [strip] = struct.unpack_from("<Q", tiff, strip_offsets + y // strip_rows * 8)
-    return strip + y % strip_rows * width * 3
-
-
-assert row_offset(height - 1) + width * 3 == len(tiff)
-left, right = between_marks(tiff[row_offset(height - 1) :: 3])
-top, bottom = between_marks(bytes(tiff[row_offset(y)] for y in range(height)))
-assert (right - left, bottom - top) == (EDGES[-1], HEIGHT)
+assert panel.is_big
+assert panel.trimmed_size == (EDGES[-1], HEIGHT)
 
 changes = [y for y in range(1, HEIGHT) if view_rows(y) != view_rows(y - 1)]
-assert row_offset(top + changes[-1]) > 1 << 32
+assert panel.row_offset(panel.top + changes[-1]) > 1 << 32
 for y in [0, *changes, *(y - 1 for y in changes), HEIGHT - 1]:
-    start = row_offset(top + y)
-    assert tiff[start + left * 3 : start + right * 3] == unsplit_row(y), f"row {y} differs"
+    assert panel.trimmed_row(y) == unsplit_row(y), f"row {y} differs"

@@ -9,10 +9,11 @@ import math
 import os
 import random
 import resource
-import struct
 import subprocess
 from fractions import Fraction
 from pathlib import Path
+
+from prints import Print, nearest_dot
 
 DPI, LPI = 300, "20.123457"
 WIDTH_MM, HEIGHT_MM, COLUMNS = 30_000, 2, 7
@@ -29,11 +30,6 @@ SIZES = [(LENSES, 3), (1, 1), (4000, 2), (7 * LENSES + 1, 5)] * 3
 rng = random.Random(1)
 VIEWS = [(width, height, rng.randbytes(width * height * 3)) for width, height in SIZES]
 
-
-def nearest_dot(position):
-    return math.ceil(position - HALF)
-
-
 EDGES = [nearest_dot(PITCH * stripe / len(VIEWS)) for stripe in range(LENSES * len(VIEWS) + 1)]
 
 
@@ -48,16 +44,6 @@ def unsplit_row(view_rows):
     return bytes(row)
 
 
-def trimmed_rows(path):
-    with open(path, "rb") as file:
-        width, height = struct.unpack("<18xI8xI", file.read(34))
-        rows = []
-        for y in range(MARGIN, height - MARGIN):
-            file.seek(((y - height) * width + MARGIN) * 3, os.SEEK_END)
-            rows.append(file.read((width - 2 * MARGIN) * 3))
-        return rows
-
-
 names = [f"view{index}.ppm" for index in range(len(VIEWS))]
 for name, (width, height, pixels) in zip(names, VIEWS):
     Path(name).write_bytes(b"P6 %d %d 255\n" % (width, height) + pixels)
@@ -65,7 +51,10 @@ for name, (width, height, pixels) in zip(names, VIEWS):
 job = f"--dpi {DPI} --lpi {LPI} --wall {WIDTH_MM}x{HEIGHT_MM} --panels {COLUMNS}x1 --out job"
 subprocess.run([os.environ["PROGRAM"], "weave", *names, *job.split()], check=True)
 
-panels = [trimmed_rows(f"job/r1c{column + 1}.tif") for column in range(COLUMNS)]
+pages = [Print(f"job/r1c{column + 1}.tif") for column in range(COLUMNS)]
+assert all(page.margins() == (MARGIN,) * 4 for page in pages)
+
+panels = [page.trimmed_rows() for page in pages]
 seam = 0
 for panel in panels:
     assert len(panel) == HEIGHT
