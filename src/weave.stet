@@ -2,6 +2,7 @@
 
 import ./blocks { Blocks, block_bytes }
 import ./draft { Added, Draft }
+import ./mounting
 import ./page { Area, Page }
 import ./panel_page
 import ./view_file { ViewFile }
@@ -11,15 +12,11 @@ import ./unsplit { Files, are_held, is_row_from }
 import ./wall { Panel, Wall }
 import ./weaver { Weaver }
 
-const mounting_name = "mounting.txt"
-
 // `names` has each view's name as it was typed, which its Path doesn't always keep.
 pub fn add_job(folder: Draft, wall: Wall, views: [ViewFile], names: [Text]) -> List<Added> {
   require names.size == views.size
 
-  instructions = plan.instructions(wall.dpi, wall.aim, wall.bleed)
-  mounting = "{plan.describe(wall)}\n{plan.list_views(names)}\n{instructions}"
-  mounting_file = folder.add_file(mounting_name, add => add(mounting))
+  mounting_file = folder.add_file(mounting.file_name, add => add(mounting.text(wall, names)))
   panels = wall.mounting_order()
   prints = draft.write_together(panels.size, draft.writer_count(panels.size, views.size), step => {
     panel = panels[step]

@@ -6,7 +6,7 @@ import ../main {
   close_up, print_at, refusal, sample_views, small_job, text_at, tiny_job, trimmed, with_tool,
 }
 import ../model { Model }
-import ../plan
+import ../mounting { instructions }
 
 // Returns what follows each view's number in job/mounting.txt.
 fn listed_views() -> List<Text> {
@@ -41,14 +41,14 @@ test "only an aimed job's instructions say where to put the eye" with scenarios 
        whole frame looks black, and then bond it.
     3. Copy
     """
-  expect plan.instructions(50, none, 0).contains(unaimed)
+  expect instructions(50, none, 0).contains(unaimed)
   with_tool(() => {
     job = "{small_job} --panels 2x2 --distance 3000 --thickness 0.8 {option}"
     expect run_command("weave a b c {job} -o job") == CommandResult {}
     planned = run_command("plan --views 3 {job}").stdout
     mounting = text_at("job/mounting.txt")
     expect planned.contains("Visitor  3000.00 mm") and mounting.starts_with(planned)
-    expect mounting.ends_with(plan.instructions(50, none, 0).replace(unaimed, aimed))
+    expect mounting.ends_with(instructions(50, none, 0).replace(unaimed, aimed))
   })
 }
 
@@ -67,7 +67,7 @@ test "mounting.txt lists the views between its table and its instructions" with 
       view 2: "view10.ppm"
       view 3: "view2.ppm"
       """
-    expect read_file("job/mounting.txt") == "{planned}\n{list}\n\n{plan.instructions(100, none, 0)}"
+    expect read_file("job/mounting.txt") == "{planned}\n{list}\n\n{instructions(100, none, 0)}"
   })
 }
 

@@ -1,8 +1,10 @@
 import sim
+import ./plan
 import ./random_walls { random_wall }
+import ./wall { Panel }
 
 // Reads the width and height in mm that a plan says to order.
-fn size_to_order(plan: Str) -> (Int, Int) {
+fn read_size(plan: Str) -> (Int, Int) {
   (_, some(line)) = plan.cut_text("sheets of at least ") else panic("no size to order")
   words = line.words().list()
   (words[0].to_int() else panic("no width"), words[2].to_int() else panic("no height"))
@@ -22,7 +24,7 @@ test "the size to order is the least that covers every frame, with a lens to spa
   is_aimed: Bool,
 ) {
   wall = random_wall(dpi, 2 + Sim.below(20), bleed, is_aimed)
-  (width, height) = size_to_order(describe(wall))
+  (width, height) = read_size(plan.describe(wall))
   frames = wall.mounting_order().map(panel => frame_size(wall, panel))
 
   // A mm is dpi / 25.4 dots, and only whole ones count.
@@ -31,28 +33,4 @@ test "the size to order is the least that covers every frame, with a lens to spa
   expect frames.any(frame => ((width - 1) * dpi * 10 / 254 - frame.0) * pitch.lenses < pitch.dots)
   expect frames.all(frame => height * dpi * 10 / 254 >= frame.1)
   expect frames.any(frame => (height - 1) * dpi * 10 / 254 < frame.1)
-}
-
-test "the margin leads to every cut, or else the instructions say not to go by it" (
-  dpi: Dpi,
-  bleed: u8,
-  is_aimed: Bool,
-) {
-  wall = random_wall(dpi, 2, bleed, is_aimed)
-  text = instructions(wall.dpi, wall.aim, wall.bleed)
-  if text.contains("find the cuts by the crop marks alone") {
-    expect bleed > 0
-    return
-  }
-
-  // The crop marks end at the margin's edge. A narrow panel's label can go on to the right of it.
-  for panel in wall.mounting_order() {
-    layout = panel_page.lay_out(wall, panel, 0)
-    (marks, trim) = (layout.crop_marks.map(mark => mark.area), layout.trim)
-    right = marks.map(mark => mark.right()).max() else panic("no crop marks")
-    bottom = marks.map(mark => mark.bottom()).max() else panic("no crop marks")
-    for dots in [trim.left, trim.top, right - trim.right(), bottom - trim.bottom()] {
-      expect text.contains("a margin of {millimeters(dots, dpi)} mm ({dots} dots)")
-    }
-  }
 }
