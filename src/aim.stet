@@ -10,20 +10,13 @@ part proofs/aim
 
 import ./fraction { Fraction, ratio, whole }
 import ./stripes { Lens, Pitch, Position, Stripes }
-import ./units { Dots, Dpi, Thousandths }
+import ./units { Dots, Thousandths, Ticks, ticks_per_dot, ticks_per_half_dot }
 
 // In millimeters.
 pub type Distance = Int where 100 <= it <= 100_000, "has to be from 100 to 100000"
 pub type Thickness = Thousandths where 0.001 <= it <= 20, "has to be from 0.001 to 20"
 
 pub type RefractiveIndex = Thousandths where 1 <= it <= 2, "has to be from 1 to 2"
-
-// Half a dot is a whole number of ticks, and so is a millimeter at any resolution.
-pub const ticks_per_half_dot = 127
-pub const ticks_per_dot = 2 * ticks_per_half_dot
-pub type Ticks = Int where 0 <= it <= 1 << 38
-
-pub fn ticks_per_millimeter(dpi: Dpi) -> Int { 10 * dpi }
 
 pub data Aim {
   distance: Distance,  // from the visitor to the wall

@@ -1,10 +1,12 @@
 // The command line. The comments beside the fields and cases are the text of --help.
 
 import cli
-import ./aim { Aim, Distance, RefractiveIndex, Thickness, ticks_per_half_dot, ticks_per_millimeter }
+import ./aim { Aim, Distance, RefractiveIndex, Thickness }
 import ./calibration { StripCount }
 import ./stripes { Stripes, TooManyViews }
-import ./units { Bleed, Dpi, LensWidth, Lpi, LpiStep, Millimeters }
+import ./units {
+  Bleed, Dpi, LensWidth, Lpi, LpiStep, Millimeters, ticks_per_half_dot, ticks_per_millimeter,
+}
 import ./wall { Grid, Wall, WallSize, dots_fit, lenses_fit }
 
 // Weaves pictures into stripes for a wall of lenticular panels.

@@ -1,10 +1,10 @@
 // The plan: a wall's measurements, and the order in which its panels are mounted.
 
 import unicode
-import ./aim { Aim, ticks_per_millimeter }
+import ./aim { Aim }
 import ./sheets
 import ./stripes { Pitch }
-import ./units { Dots, Dpi, RoundedMillimeters, millimeters }
+import ./units { Dpi, RoundedMillimeters, millimeters, ticks_per_dot, ticks_per_millimeter }
 import ./wall { Panel, Wall }
 
 type RoundedDots = Decimal(4)
@@ -14,15 +14,8 @@ type RoundedLpi = Decimal(4)
 pub fn panel_name(panel: Panel) -> Text { "r{panel.row + 1}c{panel.column + 1}" }
 
 pub fn describe(wall: Wall) -> Text {
-  (width, height, dpi) = (wall.width(), wall.height, wall.dpi)
-  sheet = sheets.size_to_order(wall)
-  aiming = if wall.aim is some(aim) { describe_aim(aim, wall.stripes.pitch, dpi) } else { "" }
-  bleed = if wall.bleed > 0 { describe_bleed(wall.bleed, dpi) } else { "" }
   """
-    Picture  {millimeters(width, dpi)} x {millimeters(height, dpi)} mm, {width} x {height} dots at {dpi} dpi
-    Lenses   {wall.lenses}, each {dots_text(wall.stripes.pitch, 1)} dots wide
-    Views    {wall.stripes.views}, each with {dots_text(wall.stripes.pitch, wall.stripes.views)} dots per lens
-    {aiming}{bleed}Order    sheets of at least {sheet.width} x {sheet.height} mm, with the ridges upright
+    {measurement_lines(wall).join("\n")}
 
     Mount the panels in this order. Lengths are in mm, after trimming. Measure each
     position from the wall's bottom left corner, and not from the panel before it.
@@ -31,25 +24,38 @@ pub fn describe(wall: Wall) -> Text {
     """
 }
 
-fn describe_aim(aim: Aim, pitch: Pitch, dpi: Dpi) -> Text {
-  spot = rounded<RoundedMillimeters>(aim.spot, ticks_per_millimeter(dpi))
-  lpi = rounded<RoundedLpi>(aim.eye_to_print() * dpi * pitch.lenses, aim.eye_to_lens() * pitch.dots)
+fn measurement_lines(wall: Wall) -> List<Text> {
+  (width, height, dpi) = (wall.width(), wall.height, wall.dpi)
+  (pitch, views) = (wall.stripes.pitch, wall.stripes.views)
+  size = "{millimeters(width, dpi)} x {millimeters(height, dpi)} mm"
+  var lines: List<Text> = [
+    "Picture  {size}, {width} x {height} dots at {dpi} dpi",
+    "Lenses   {wall.lenses}, each {dots_text(pitch, 1)} dots wide",
+    "Views    {views}, each with {dots_text(pitch, views)} dots per lens",
+  ]
 
-  // An inch is 254/10 mm.
-  walk = rounded<RoundedMillimeters>(
-    aim.eye_to_lens() * pitch.dots * 254,
-    aim.lens_to_print() * pitch.lenses * dpi * 10,
-  )
-  """
-    Visitor  {aim.distance}.00 mm from the wall, {spot} mm from its left edge
-    Sheet    {lpi} lpi
-    Walk     {walk} mm shows every view once
+  if wall.aim is some(aim) { lines.append(aim_lines(aim, pitch, dpi)) }
+  if wall.bleed > 0 {
+    lines.push("Bleed    {millimeters(wall.bleed, dpi)} mm past each seam")
+  }
 
-    """
+  sheet = sheets.size_to_order(wall)
+  lines + ["Order    sheets of at least {sheet.width} x {sheet.height} mm, with the ridges upright"]
 }
 
-fn describe_bleed(bleed: Dots, dpi: Dpi) -> Text {
-  "Bleed    {millimeters(bleed, dpi)} mm past each seam\n"
+fn aim_lines(aim: Aim, pitch: Pitch, dpi: Dpi) -> List<Text> {
+  spot = rounded<RoundedMillimeters>(aim.spot, ticks_per_millimeter(dpi))
+  lpi = rounded<RoundedLpi>(aim.eye_to_print() * dpi * pitch.lenses, aim.eye_to_lens() * pitch.dots)
+  walk = rounded<RoundedMillimeters>(
+    aim.eye_to_lens() * pitch.dots * ticks_per_dot,
+    aim.lens_to_print() * pitch.lenses * ticks_per_millimeter(dpi),
+  )
+
+  [
+    "Visitor  {aim.distance}.00 mm from the wall, {spot} mm from its left edge",
+    "Sheet    {lpi} lpi",
+    "Walk     {walk} mm shows every view once",
+  ]
 }
 
 fn rounded<D: Decimal>(numerator: i128, denominator: i128) -> D {

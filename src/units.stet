@@ -28,6 +28,14 @@ pub type Bleed = Thousandths where 0 <= it <= 10, "has to be from 0 to 10"
 
 pub type Dots = Int where 0 <= it <= 1 << 30
 
+// A tick is a unit for going between dots and millimeters without rounding. Half a dot is a whole
+// number of ticks, and so is a millimeter at any resolution.
+pub const ticks_per_half_dot = 127
+pub const ticks_per_dot = 2 * ticks_per_half_dot
+pub type Ticks = Int where 0 <= it <= 1 << 38
+
+pub fn ticks_per_millimeter(dpi: Dpi) -> Int { 10 * dpi }
+
 pub fn read_millimeters(text: Str) -> Millimeters? { Millimeters.of(try Exact.read(text)) }
 
 pub fn pitch_of_lpi(lpi: Lpi, dpi: Dpi) -> Pitch {

@@ -1,8 +1,8 @@
 // The wall, how it's divided into panels, and the order in which they're mounted.
 
-import ./aim { Aim, lens_starts_in_the_picture, lenses_start_apart, ticks_per_dot }
+import ./aim { Aim, lens_starts_in_the_picture, lenses_start_apart }
 import ./stripes { Lens, Pitch, Stripes, is_nearest }
-import ./units { Dots, Dpi, Millimeters, whole_dots_in, whole_lenses_in }
+import ./units { Dots, Dpi, Millimeters, ticks_per_dot, whole_dots_in, whole_lenses_in }
 
 pub type Count = Int where it >= 1
 
