@@ -23,23 +23,20 @@ const writer_descriptors = 4
 
 const sync_interval = 10ms
 
-pub type Draft { folder: io.Folder }
+// It keeps track of every file that's added, so that none can go unchecked.
+pub type Draft { folder: io.Folder, files: List<Added> = [] }
 
 // A file that was added to a draft, and how many bytes it was given.
-pub data Added { name: Text, size: Int }
+data Added { name: Text, size: Int }
 
-// Saves the files that `fill` adds as the folder `out`. It has to return them all.
-pub fn save<E>(
-  out: Path,
-  options: system.TreeOptions,
-  fill: fn(Draft) -> List<Added> fails E | error.Error,
-) {
+// Saves the files that `fill` adds as the folder `out`.
+pub fn save<E>(out: Path, options: system.TreeOptions, fill: fn(edit Draft) fails E | error.Error) {
   // allow(bypassed-provider): It only watches, and leaves every call as it was.
   with NewestFolder = FolderNote {}, Fs = FolderWatcher {} {
     file_trees.save_tree_with(out, options, (edit _tree) => {
-      draft = Draft.open() catch io.Error(e) { fail e.reason.error() }
-      files = fill(draft)
-      draft.check(files) catch io.Error(e) { fail e.reason.error() }
+      var draft = Draft.open() catch io.Error(e) { fail e.reason.error() }
+      fill(edit draft)
+      draft.check() catch io.Error(e) { fail e.reason.error() }
     })
   }
 }
@@ -78,10 +75,10 @@ fn Draft.open() -> Draft {
 }
 
 // Fails if another program has removed any of the files, or changed its size.
-fn Draft.check(self, files: [Added]) {
+fn Draft.check(self) {
   // Waiting for the disk comes first, so that little time passes before the folder is in place.
   @folder.sync_tree()
-  for file in files {
+  for file in @files {
     found = @folder.stat(file.name) else fail file_error(file.name, :missing)
     if found.size != file.size {
       fail error.other("{file.name} was changed in size while the job ran")
@@ -101,7 +98,7 @@ pub fn writer_count(files: Size, open_inputs: Size) -> Int {
 }
 
 // Calls `write` for each of `count` files of about one size, with a thread for each writer.
-pub fn write_together<E: Copy>(
+fn write_together<E: Copy>(
   count: Size,
   writers: Int,
   write: concurrent fn(Int) -> Added fails E,
@@ -124,32 +121,54 @@ fn FileList.all(self) -> List<Added> { @files }
 
 locked port Finished = FileList { add, all }
 
-// Does what `TreeWriter.add_file` does, but has no buffer. It appends, so that a file that's cut
+pub fn Draft.add_file<E>(edit self, name: Str, fill: fn(edit NewFile) fails E | error.Error) {
+  @files.push(write_file(@folder, name, fill))
+}
+
+// Adds files of about one size, `writers` at a time. `fill` is given the index of each one's name.
+pub fn Draft.add_files<E: Copy>(
+  edit self,
+  names: [Text],
+  writers: Int,
+  fill: concurrent fn(Int, edit NewFile) fails E | error.Error,
+) {
+  added = write_together(names.size, writers, index => {
+    write_file(@folder, names[index], (edit file) => fill(index, edit file))
+  })
+
+  @files.append(added)
+}
+
+// A file that's being written, and how many bytes it has been given so far.
+pub type NewFile { file: read io.File, size: Int = 0 }
+
+// There's no buffer, so pass the bytes in large pieces. They're appended, so that a file that's cut
 // short on the way stays short, and isn't filled out with zeros.
-pub fn Draft.add_file<E>(
-  self,
+pub fn NewFile.add(edit self, bytes: [u8]) {
+  if FileControl.append(@file.handle, bytes) is :failed(reason) {
+    fail file_error(@file.name, reason)
+  }
+
+  @size += bytes.size
+  if not tasks.yield_now() { fail FsError.canceled.error() }
+}
+
+fn write_file<E>(
+  folder: io.Folder,
   name: Str,
-  fill: fn(fn([u8]) fails error.Error) fails E | error.Error,
+  fill: fn(edit NewFile) fails E | error.Error,
 ) -> Added {
-  file = match FileControl.open_append(@folder.handle.entry(name), 0o666) {
+  file = match FileControl.open_append(folder.handle.entry(name), 0o666) {
     :ok(handle) => io.File.of(handle, name)
     :failed(reason) => fail reason.error()
   }
 
   (size, _) = tasks.all(
     () => {
-      var size = 0
-      fill(bytes => {
-        if FileControl.append(file.handle, bytes) is :failed(reason) {
-          fail file_error(name, reason)
-        }
-
-        size += bytes.size
-        if not tasks.yield_now() { fail FsError.canceled.error() }
-      })
-
+      var new_file = NewFile { file }
+      fill(edit new_file)
       tasks.cancel_siblings()
-      size
+      new_file.size
     },
     () => keep_syncing(file) catch e { fail file_error(name, e.reason) },
   )

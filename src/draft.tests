@@ -3,9 +3,10 @@ import unix { FakeProcess, Process }
 
 with Fs, Disk, FileInfo, FileControl = FakeDisk.new(), Process = FakeProcess.new()
 
-fn save_by_draft<E>(out: Path, fill: fn(Draft) -> List<Added> fails E | error.Error) {
-  save(out, system.TreeOptions { max_total_bytes: 100 }, draft => {
-    [draft.add_file("first", add => add("1"))] + fill(draft)
+fn save_by_draft<E>(out: Path, fill: fn(edit Draft) fails E | error.Error) {
+  save(out, system.TreeOptions { max_total_bytes: 100 }, (edit draft) => {
+    draft.add_file("first", (edit file) => file.add("1"))
+    fill(edit draft)
   })
 }
 
@@ -14,7 +15,7 @@ test "a leftover in the usual place isn't taken for a draft that's somewhere els
   io.make_folders(leftover)
   names = ["first", "second"].first_items(each(0..=2))
   for name in names { io.save("{leftover}/{name}", "left") }
-  save_by_draft("job", _ => [])
+  save_by_draft("job", (edit _draft) => {})
   expect io.list_names("job") == ["first"] and io.read_text("job/first") == "1"
   expect io.list_names(leftover) == names.map(name => "{name}")
   for name in names { expect io.read_text("{leftover}/{name}") == "left" }
@@ -23,28 +24,31 @@ test "a leftover in the usual place isn't taken for a draft that's somewhere els
 test "the draft is found on a disk that has no modes, or can't rename without replacing" {
   Disk.fixed_mode = if each(true, false) { 0o777 } else { none }
   Disk.supports_new_renames = each(true, false)
-  save_by_draft("job", _ => [])
+  save_by_draft("job", (edit _draft) => {})
   expect io.list_names(".") == ["job"] and io.read_text("job/first") == "1"
 }
 
 test "a file that's emptied while it's still being written fails the save" {
-  expect save_by_draft("job", draft => [
-    draft.add_file("last", add => {
-      add("one ")
-      draft.folder.open_to_write("last").resize(0) catch e { panic("the fake disk works: {e}") }
-      add("two")
-    }),
-  ]) fails error.Error { .. }
+  expect save_by_draft("job", (edit draft) => {
+    draft.add_file("last", (edit file) => {
+      file.add("one ")
+      path = Fs.files.keys().first_where(key => key.ends_with("/last")) else panic("it's open")
+      Fs.files[path] = []
+      file.add("two")
+    })
+  }) fails error.Error { .. }
 
   expect io.list_names(".").is_empty()
 }
 
-// Takes long enough for each piece but the last to be synced on the way.
-fn add_slowly(draft: Draft, name: Str) -> Added {
-  draft.add_file(name, add => {
-    for piece in ["one ", "two ", name] {
+// Adds files named 0, 1 and so on. Each takes long enough for every piece but the last to be synced
+// on the way.
+fn add_slowly(edit draft: Draft, count: Size) {
+  names = List.filled_by(count, index => "{index}")
+  draft.add_files(names, min(count, max_writers), (index, edit file) => {
+    for piece in ["one ", "two ", "{index}"] {
       _ = tasks.sleep(2 * sync_interval)
-      add(piece)
+      file.add(piece)
     }
   })
 }
@@ -52,41 +56,35 @@ fn add_slowly(draft: Draft, name: Str) -> Added {
 test "files that are written together all survive a power cut" {
   count = each(1, 3, max_writers + 1)
   out: Path = if each(true, false) { "job" } else { "./job/" }
-  save_by_draft(
-    out,
-    draft => write_together(count, min(count, max_writers), index => add_slowly(draft, "{index}")),
-  )
+  save_by_draft(out, (edit draft) => add_slowly(edit draft, count))
   Disk.restart(each(0..4))
   expect io.list_names("job").size == count + 1
   for index in 0..count { expect io.read_text("job/{index}") == "one two {index}" }
 }
 
 test "a sync that fails on the way fails the save, though later ones would work" {
-  expect save_by_draft("job", draft => {
+  expect save_by_draft("job", (edit draft) => {
     Disk.failing_syncs = 1
-    write_together(3, 3, index => add_slowly(draft, "{index}"))
+    add_slowly(edit draft, 3)
   }) fails error.Error { .. }
 
   expect Disk.failing_syncs == 0 and io.list_names(".").is_empty()
 }
 
 test "a file that fails as it's closed fails the save" {
-  expect save_by_draft("job", draft => [
-    draft.add_file("last", add => {
-      add("bytes")
+  expect save_by_draft("job", (edit draft) => {
+    draft.add_file("last", (edit file) => {
+      file.add("bytes")
       Disk.close.answer_next(:failed(:busy))
-    }),
-  ]) fails error.Error { code: "busy", .. }
+    })
+  }) fails error.Error { code: "busy", .. }
 
   expect io.list_names(".").is_empty()
 }
 
 test "whatever fails among several writers, a folder that's there is complete" {
   simulate(() => {
-    save_by_draft(
-      "job",
-      draft => write_together(2, 2, index => add_slowly(draft, "{index}")),
-    ) catch _ {}
+    save_by_draft("job", (edit draft) => add_slowly(edit draft, 2)) catch _ {}
   })
 
   Disk.restart(0)

@@ -7,7 +7,7 @@ import io
 import sockets
 import system
 import ./calibration
-import ./draft { Added, Draft }
+import ./draft { Draft }
 import ./options { Calibrate, Command }
 import ./view_file { ViewFile }
 import ./plan
@@ -18,7 +18,8 @@ claim never uses files except [
   files.read,
   file_trees.save_tree_with,
   Draft.open,
-  Draft.add_file,
+  draft.write_file,
+  draft.NewFile.add,
   Draft.check,
 ]
 
@@ -34,7 +35,7 @@ const cleanup_time = 30s
 
 // Everything is saved through here. The folder appears whole or not at all, and has to be new or
 // empty, so that panels from two jobs can never be mixed up.
-fn save_folder<E>(out: cli.File, fill: fn(Draft) -> List<Added> fails E | error.Error) {
+fn save_folder<E>(out: cli.File, fill: fn(edit Draft) fails E | error.Error) {
   options = system.TreeOptions {
     max_total_bytes: system.no_limit,
     max_entries: system.no_limit,
@@ -55,10 +56,10 @@ fn save_folder<E>(out: cli.File, fill: fn(Draft) -> List<Added> fails E | error.
 fn calibrate(request: Calibrate) {
   spacings = calibration.spacings_around(request.lpi, request.step, request.strips)
   page = calibration.strips_page(spacings, request.length, request.dpi)
-  save_folder(request.out, folder => [
-    folder.add_file("strips.tif", add => page.write(add)),
-    folder.add_file("instructions.txt", add => add(calibration.instructions)),
-  ])
+  save_folder(request.out, (edit folder) => {
+    folder.add_file("strips.tif", (edit file) => page.write(bytes => file.add(bytes)))
+    folder.add_file("instructions.txt", (edit file) => file.add(calibration.instructions))
+  })
 }
 
 fn run(command: Command) {
@@ -69,7 +70,7 @@ fn run(command: Command) {
       wall = job.lay_out(files.size)
       views = files.map(file => ViewFile.open(file.path()))
       names: List<Text> = files.map(file => file.text())
-      save_folder(request.out, folder => weave.add_job(folder, wall, views, names))
+      save_folder(request.out, (edit folder) => weave.add_job(edit folder, wall, views, names))
     }
   }
 }

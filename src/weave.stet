@@ -1,7 +1,7 @@
 // Fills a job's folder with a print for each panel, and the page that says how to mount them.
 
 import ./blocks { Blocks, block_bytes }
-import ./draft { Added, Draft }
+import ./draft { Draft }
 import ./mounting
 import ./page { Area, Page }
 import ./panel_page
@@ -13,17 +13,17 @@ import ./wall { Panel, Wall }
 import ./weaver { Weaver }
 
 // `names` has each view's name as it was typed, which its Path doesn't always keep.
-pub fn add_job(folder: Draft, wall: Wall, views: [ViewFile], names: [Text]) -> List<Added> {
+pub fn add_job(edit folder: Draft, wall: Wall, views: [ViewFile], names: [Text]) {
   require names.size == views.size
 
-  mounting_file = folder.add_file(mounting.file_name, add => add(mounting.text(wall, names)))
-  panels = wall.mounting_order()
-  prints = draft.write_together(panels.size, draft.writer_count(panels.size, views.size), step => {
-    panel = panels[step]
-    folder.add_file(print_name(panel), write => write_print(wall, panel, step, views, write))
-  })
+  text = mounting.text(wall, names)
+  folder.add_file(mounting.file_name, (edit file) => file.add(text))
 
-  [mounting_file] + prints
+  panels = wall.mounting_order()
+  writers = draft.writer_count(panels.size, views.size)
+  folder.add_files(panels.map(print_name), writers, (step, edit file) => {
+    write_print(wall, panels[step], step, views, bytes => file.add(bytes))
+  })
 }
 
 fn print_name(panel: Panel) -> Text { "{plan.panel_name(panel)}.tif" }

@@ -86,7 +86,7 @@ test "a view that's cut short in mid-job fails the job" {
   expect draft.save(
     out,
     system.TreeOptions { max_total_bytes: 1_000_000 },
-    folder => add_job(folder, wall, views, ["view.ppm", "view.ppm"]),
+    (edit folder) => add_job(edit folder, wall, views, ["view.ppm", "view.ppm"]),
   ) fails view_file.BadView { problem: :cut_short, .. }
   expect io.list_names(".") == ["view.ppm"]
 }
@@ -101,7 +101,7 @@ test "a view that's overwritten in mid-job fails the job" {
   expect draft.save(
     "job",
     system.TreeOptions { max_total_bytes: 1_000_000 },
-    folder => add_job(folder, wall, views, ["view.ppm", "view.ppm"]),
+    (edit folder) => add_job(edit folder, wall, views, ["view.ppm", "view.ppm"]),
   ) fails io.Error { reason: :changed, .. }
   expect io.list_names(".") == ["view.ppm"]
 }
