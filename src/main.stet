@@ -7,7 +7,9 @@ import io
 import sockets
 import system
 import ./calibration
-import ./draft { Draft }
+import ./draft/draft { Draft }
+import ./draft/draft_file
+import ./draft/unfinished_folder
 import ./options { Calibrate, Command }
 import ./view_file { ViewFile }
 import ./plan
@@ -17,9 +19,9 @@ import ./weave
 claim never uses files except [
   files.read,
   file_trees.save_tree_with,
-  Draft.open,
-  draft.write_file,
-  draft.NewFile.add,
+  unfinished_folder.open_newest,
+  draft_file.write_file,
+  draft_file.NewFile.add,
   Draft.check,
 ]
 

@@ -1,7 +1,8 @@
 // Fills a job's folder with a print for each panel, and the page that says how to mount them.
 
 import ./blocks { Blocks, block_bytes }
-import ./draft { Draft }
+import ./draft/draft { Draft }
+import ./draft/writers { writer_count }
 import ./mounting
 import ./page { Area, Page }
 import ./panel_page
@@ -20,7 +21,7 @@ pub fn add_job(edit folder: Draft, wall: Wall, views: [ViewFile], names: [Text])
   folder.add_file(mounting.file_name, (edit file) => file.add(text))
 
   panels = wall.mounting_order()
-  writers = draft.writer_count(panels.size, views.size)
+  writers = writer_count(panels.size, views.size)
   folder.add_files(panels.map(print_name), writers, (step, edit file) => {
     write_print(wall, panels[step], step, views, bytes => file.add(bytes))
   })

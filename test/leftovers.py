@@ -1,8 +1,8 @@
 #!/usr/bin/env python3
 """Kills the built program in mid-job, disturbs what it left, and runs another job in its place.
 
-The panels go into a folder that src/draft.stet finds by itself. If it took a leftover for that
-folder, the job would be saved without them. This needs a real disk, since a save tells its own
+The panels go into a folder that src/draft/unfinished_folder.stet finds by itself. If it took a leftover
+for that folder, the job would be saved without them. This needs a real disk, since a save tells its own
 leftover from a copy by the inode and the mode.
 """
 import itertools

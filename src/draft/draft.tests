@@ -1,5 +1,8 @@
 import system { FakeDisk }
+import tasks
 import unix { FakeProcess, Process }
+import ./draft_file { sync_interval }
+import ./writers { max_writers }
 
 with Fs, Disk, FileInfo, FileControl = FakeDisk.new(), Process = FakeProcess.new()
 
