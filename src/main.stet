@@ -10,9 +10,10 @@ import ./calibration
 import ./draft/draft { Draft }
 import ./draft/draft_file
 import ./draft/unfinished_folder
+import ./job { wall_for }
 import ./options { Calibrate, Command }
-import ./view_file { ViewFile }
 import ./plan
+import ./view_file { ViewFile }
 import ./weave
 
 // Nothing changes a file except through a save or its Draft.
@@ -67,9 +68,9 @@ fn calibrate(request: Calibrate) {
 fn run(command: Command) {
   match command {
     :calibrate(request) => calibrate(request)
-    :plan(request, job) => io.write_stdout(plan.describe(job.lay_out(request.views)))
+    :plan(request, job) => io.write_stdout(plan.describe(wall_for(job, request.views)))
     :weave(files, job, request) => {
-      wall = job.lay_out(files.size)
+      wall = wall_for(job, files.size)
       views = files.map(file => ViewFile.open(file.path()))
       names: List<Text> = files.map(file => file.text())
       save_folder(request.out, (edit folder) => weave.add_job(edit folder, wall, views, names))

@@ -1,13 +1,10 @@
 // The command line. The comments beside the fields and cases are the text of --help.
 
 import cli
-import ./aim { Aim, Distance, RefractiveIndex, Thickness }
+import ./aim { Distance, RefractiveIndex, Thickness }
 import ./calibration { StripCount }
-import ./stripes { Stripes, TooManyViews }
-import ./units {
-  Bleed, Dpi, LensWidth, Lpi, LpiStep, Millimeters, ticks_per_half_dot, ticks_per_millimeter,
-}
-import ./wall { Grid, Wall, WallSize, dots_fit, lenses_fit }
+import ./units { Bleed, Dpi, LensWidth, Lpi, LpiStep, Millimeters }
+import ./wall { Grid, WallSize }
 
 // Weaves pictures into stripes for a wall of lenticular panels.
 pub type Command =
@@ -56,8 +53,6 @@ pub data Job {
 
 pub type Spot = Int where 0 <= it <= 1_000_000, "has to be from 0 to the wall's width"
 
-const default_index: RefractiveIndex = 1.56
-
 pub Job is cli.Cli {
   lpi as "--lpi LPI",
   pitch as "--pitch MM",
@@ -86,66 +81,3 @@ pub data Weave {
 }
 
 pub Weave is cli.Cli { out as "-o --out FOLDER" }
-
-pub fn Job.lay_out(self, views: ViewCount) -> Wall {
-  // As it was typed, a lens is `dots` / `lenses` dots wide, and the wall has exactly that ratio.
-  spec dots = @dpi * if @pitch is some(width) { width.units } else { 1_000_000 }
-  spec lenses = if @lpi is some(typed) { typed.units } else { 25_400_000 }
-  claim if succeeds {
-    result.stripes.pitch.dots * lenses == result.stripes.pitch.lenses * dots
-  }
-
-  // It's refused for its views exactly when each would get less than a dot.
-  claim (fails TooManyViews) == (dots < views * lenses)
-
-  claim if succeeds {
-    result.stripes.views == views
-      and result.dpi == @dpi
-      and result.grid == @panels
-      and lenses_fit(result.lenses, result.stripes.pitch, @wall.width, @dpi)
-      and not lenses_fit(result.lenses + 1, result.stripes.pitch, @wall.width, @dpi)
-      and dots_fit(result.height, @wall.height, @dpi)
-      and not dots_fit(result.height + 1, @wall.height, @dpi)
-  }
-
-  // Its bleed is the fewest dots that cover what was typed. An inch is 25,400 of those units.
-  claim if succeeds {
-    (result.bleed - 1) * 25_400 < @bleed.units * @dpi <= result.bleed * 25_400
-  }
-
-  // It's aimed as it was typed, or by the defaults. A dot has 254 ticks, so an inch has 254 * dpi.
-  claim if succeeds { (result.aim is none) == (@distance is none) }
-  claim if succeeds and result.aim is some(aim) {
-    aim.distance == @distance
-      and aim.thickness == @thickness
-      and aim.index == (@index else 1.56)
-      and aim.bench == (@bench else aim.distance)
-      and if @spot is some(mm) {
-        aim.spot == mm * 10 * @dpi
-      } else {
-        2 * aim.spot == 254 * result.width()
-      }
-  }
-
-  pitch = if @lpi is some(lpi) {
-    units.pitch_of_lpi(lpi, @dpi)
-  } else {
-    units.pitch_of_width(@pitch else never, @dpi)
-  }
-
-  unaimed = Wall(Stripes(pitch, views), @dpi, @wall, @panels, units.dots_to_cover(@bleed, @dpi))
-  distance = @distance else return unaimed
-  spot = if @spot is some(mm) {
-    mm * ticks_per_millimeter(@dpi)
-  } else {
-    unaimed.width() * ticks_per_half_dot
-  }
-
-  unaimed.aimed(Aim {
-    distance,
-    spot,
-    thickness: @thickness else never,
-    index: @index else default_index,
-    bench: @bench else distance,
-  })
-}
