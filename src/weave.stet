@@ -6,10 +6,10 @@ import ./draft/writers { writer_count }
 import ./mounting
 import ./page { Area, Page }
 import ./panel_page
-import ./view_file { ViewFile }
 import ./plan
 import ./tiff { bytes_per_dot }
 import ./unsplit { Files, are_held, is_row_from }
+import ./view_file { ViewFile }
 import ./wall { Panel, Wall }
 import ./weaver { Weaver }
 

@@ -5,11 +5,11 @@
 
 part proofs/weaver
 
-import ./view_file { ViewFile }
 import ./ppm { Dimensions, Side, bytes_per_pixel }
 import ./shuffle { Pattern }
 import ./stripes { Position }
 import ./unsplit { Files, are_held, center_pixel, is_row_from }
+import ./view_file { ViewFile }
 import ./wall { Span, Wall }
 
 // Returns the pixel at the center of one of `parts` equal parts of a view's side.
